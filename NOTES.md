@@ -1,0 +1,22 @@
+# Notes
+
+## Open questions about the spec
+- **How far does "no written line contains the bytes of a wrapped value" go?** It can't hold to the
+  letter, since a customer called "e" is in the word "level". Here it covers the wrapped values of
+  the line that's being written, and every ordinary value on that line. It leaves out a chance match
+  with the message, a field's name, the time or a pseudonym. It also leaves out a plain copy of a
+  value that's only wrapped on another line, since finding that would mean keeping everyone's data.
+- **Is the field refused, or its line?** The whole call fails and writes nothing, so that the mistake
+  is noticed.
+- **What if the clock goes back into a period whose secret is forgotten?** The old secret is gone,
+  and a second one would give one person two pseudonyms. So the line is written with `withheld` in
+  place of each pseudonym.
+
+## Rules that must always hold
+1. A customer's wrapped value is never in a log line, whatever name or nesting it arrives under.
+2. Within one session and one period, equal values always get the same pseudonym.
+3. Nothing that the logger adds to a line links a person across periods, not even the session.
+4. A timestamp's period is the timestamp divided by the rotation length, rounded down, and a period's
+   secret is never used for a timestamp outside it.
+5. Each period's secret is drawn fresh, and forgotten when the period ends.
+6. A field that's declared personal and arrives unwrapped is refused, not written.
