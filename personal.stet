@@ -1,0 +1,70 @@
+// The only module that can read a wrapped value, so keep it small.
+
+import ./keyring { Secret }
+
+// A seal may cross any port, because a program's own queues and session stores are ports.
+sealed Hidden from host to host
+
+// A personal value, which can be stored, copied and passed on, but not read, printed or compared.
+pub type Personal { hidden: Frozen<Hidden<Text>> }
+
+internal fn Personal.wrap(take text: Text) -> Personal {
+  Personal { hidden: Frozen.of(Hidden(text)) }
+}
+
+fn Personal.bytes(self) -> [u8] { reveal @hidden.bytes }
+
+// Returns "p_" and 16 letters, which spell the whole of a 64-bit keyed hash.
+internal fn Personal.pseudonym(self, session: Personal, secret: Secret) -> Text {
+  claim is_pseudonym(result)
+
+  spell(secret.hash(hash_input(session.bytes(), @bytes())))
+}
+
+// The session's size comes first, or "ab" in session "1" would hash as "b" does in session "1a".
+fn hash_input(session: [u8], value: [u8]) -> List<u8> {
+  var input = List<u8>()
+  input.put_le64(u64(session.size))
+  input.extend(session)
+  input.extend(value)
+  input
+}
+
+// There are no digits or vowels, so a pseudonym can't spell an account number or a name by chance.
+const letters = "bcdfghjkmnpqrstv"
+
+fn spell(hash: u64) -> Text {
+  claim is_pseudonym(result)
+
+  var text = "p_"
+  for digit in 0..16 {
+    invariant text.size == 2 + digit and text[0] == 'p' and text[1] == '_'
+    invariant every at in 2..text.size { is_consonant(text[at]) }
+
+    text.push(letters[Int((hash >> (4 * digit)) & 15)])
+  }
+
+  text
+}
+
+internal spec fn is_pseudonym(text: Str) -> Bool {
+  text.size == 18
+    and text[0] == 'p'
+    and text[1] == '_'
+    and every at in 2..18 { is_consonant(text[at]) }
+}
+
+spec fn is_consonant(byte: u8) -> Bool { byte is 'b'..='z' and byte is not 'e' | 'i' | 'o' | 'u' }
+
+// A pseudonym depends on nothing but the value's text, the session's text and the secret.
+pub proof fn equal_values_match(
+  first: Personal,
+  first_session: Personal,
+  second: Personal,
+  second_session: Personal,
+  secret: Secret,
+) {
+  require first.bytes() == second.bytes() and first_session.bytes() == second_session.bytes()
+
+  claim first.pseudonym(first_session, secret) == second.pseudonym(second_session, secret)
+}
