@@ -1,0 +1,81 @@
+// Turns a line's entries into a log record, with a pseudonym in place of each wrapped value.
+
+import system { LogField, LogLevel, LogRecord, LogValue }
+import ./keyring { Secret }
+import ./personal { Personal, is_pseudonym }
+
+internal type Plain = text(Text) | number(Int)
+internal type Value = wrapped(Personal) | plain(Plain)
+internal data Entry { name: LogLine, value: Value }
+
+// When a line was logged. There's no secret if the clock has gone back to a forgotten period.
+internal data Stamp { time: Moment, period: Int, secret: Secret? }
+
+// The fields that begin each line.
+const own_names: List<Text> = ["at", "period", "session"]
+
+internal fn write(
+  level: LogLevel,
+  message: Literal,
+  stamp: Stamp,
+  session: Personal,
+  entries: [Entry],
+) uses Log {
+  claim Log.record.calls.size == 1
+  claim before Log.record(record) {
+    record.fields.size == 3 + entries.size
+      and is_mask_of(record.fields[2].value, session, session, stamp.secret)
+      and every at, entry in entries {
+        if entry.value is :wrapped(value) {
+          is_mask_of(record.fields[3 + at].value, value, session, stamp.secret)
+        }
+      }
+  }
+
+  time = "{stamp.time}"
+
+  // A session can outlast a period, so its real id would link its pseudonyms across periods.
+  masked_session = mask(session, session, stamp.secret)
+  names = entries.map(entry => written_name(entry.name))
+  values = entries.map(entry => written_value(entry.value, session, stamp.secret))
+  var fields: List<LogField> = [
+    LogField.text("at", time),
+    LogField.number("period", stamp.period),
+    LogField.text("session", masked_session),
+  ]
+
+  for at, value in values { fields.push(log_field(names[at], value)) }
+
+  // By default, a record would cut each text at 1,000 bytes.
+  Log.record(LogRecord("{message}", level, fields, :event, max_text_bytes: 1 << 56))
+}
+
+// The standard log gives a field called time, level or msg the same prefix.
+fn written_name(name: LogLine) -> LogLine {
+  if own_names.has(name.unquoted()) { "field_{name}" } else { name }
+}
+
+fn written_value(value: Value, session: Personal, secret: Secret?) -> Plain {
+  match value {
+    :wrapped(wrapped) => :text(mask(wrapped, session, secret))
+    :plain(plain) => plain
+  }
+}
+
+fn mask(value: Personal, session: Personal, secret: Secret?) -> Text {
+  if secret is some(current) { value.pseudonym(session, current) } else { "withheld" }
+}
+
+fn log_field(name: LogLine, value: Plain) -> LogField {
+  match value {
+    :text(text) => LogField.text(name, text)
+    :number(number) => LogField.number(name, number)
+  }
+}
+
+spec fn is_mask_of(written: LogValue, value: Personal, session: Personal, secret: Secret?) -> Bool {
+  written is :text(text) and match secret {
+    some(current) => text == value.pseudonym(session, current) and is_pseudonym(text)
+    none => text == "withheld"
+  }
+}

@@ -1,0 +1,103 @@
+import clock { FakeClock }
+import logging
+import system { FakeLog }
+
+// The clock starts at 2027-03-01T09:00:00Z, which is the start of an hour.
+with Log = FakeLog.new(), Clock = FakeClock { frozen: true }
+
+const hour_ms = 3_600_000
+
+// Reads a text field of a plain line.
+fn value_in(written: Str, name: Str) -> Text {
+  (_, after) = written.cut_text(" {name}=\"")
+  (after else panic("the line has no {name}")).cut('"').0
+}
+
+fn latest_line() -> Text { Log.lines.last() else panic("nothing was logged") }
+
+fn logged_pseudonym(session: Str, email: Str) -> Text {
+  info(wrap(session), "seen", [field.personal("email", wrap(email))])
+  value_in(latest_line(), "email")
+}
+
+test "a line has its time, its period, pseudonyms and its ordinary fields" with Logger = new(1h) {
+  info(wrap("session-1"), "order paid", [
+    field.personal("email", wrap("ann@example.com")),
+    field.number("cents", 250),
+    field.text("note", "two\nlines"),
+  ])
+
+  (session, email) = (value_in(latest_line(), "session"), value_in(latest_line(), "email"))
+  expect session.starts_with("p_") and email.starts_with("p_") and session != email
+  expect Log.lines == [
+    "info: order paid at=\"2027-03-01T09:00:00.000Z\" period=501081"
+      + " session=\"{session}\" email=\"{email}\""
+      + ` cents=250 note="two\x0alines"`,
+  ]
+}
+
+test "a pseudonym lasts for its session and its period" with Logger = new(1h) {
+  first = logged_pseudonym("session-1", "ann@example.com")
+  expect logged_pseudonym("session-1", "bob@example.com") != first
+  expect logged_pseudonym("session-2", "ann@example.com") != first
+  Clock.ms += hour_ms - 1
+  expect logged_pseudonym("session-1", "ann@example.com") == first
+  Clock.ms += 1
+  expect logged_pseudonym("session-1", "ann@example.com") != first
+}
+
+test "a session that outlasts a period doesn't link the two" with Logger = new(1h) {
+  info(wrap("session-1"), "seen")
+  Clock.ms += hour_ms
+  info(wrap("session-1"), "seen")
+  expect value_in(Log.lines[0], "session") != value_in(Log.lines[1], "session")
+}
+
+test "two loggers don't share a secret" {
+  first = with Logger = new(1h) { logged_pseudonym("session-1", "ann@example.com") }
+  second = with Logger = new(1h) { logged_pseudonym("session-1", "ann@example.com") }
+  expect first != second
+}
+
+test "a line from a forgotten period is written without pseudonyms" with Logger = new(1h) {
+  _ = logged_pseudonym("session-1", "ann@example.com")
+  Clock.ms += hour_ms
+  second = logged_pseudonym("session-1", "ann@example.com")
+  Clock.ms -= 1
+  expect logged_pseudonym("session-1", "ann@example.com") == "withheld"
+  expect value_in(latest_line(), "session") == "withheld"
+  Clock.ms += 1
+  expect logged_pseudonym("session-1", "ann@example.com") == second
+}
+
+test "a field can't pass for one of the logger's own" with Logger = new(1h) {
+  info(wrap("session-1"), "seen", [field.text("session", "web"), field.number("period", 3)])
+  expect latest_line().ends_with(` field_session="web" field_period=3`)
+}
+
+test "a long text is written whole" with Logger = new(1h) {
+  info(wrap("session-1"), "seen", [field.text("trace", "x".repeat(5000))])
+  expect latest_line().count("x") == 5000
+}
+
+test "the standard JSON logger formats the lines, and filters them by level" with Logger = new(1h) {
+  session = wrap("session-1")
+  with Log = logging.JsonLogger.new(min_level: :warn) {
+    debug(session, "first")
+    info(session, "second")
+    warn(session, "third")
+    error(session, "fourth", [field.number("cents", 250)])
+  }
+
+  expect Log.lines.size == 2
+  expect Log.lines[0].contains(`"level":"warn","msg":"third"`)
+  expect Log.lines[1].contains(`"level":"error","msg":"fourth"`)
+  expect Log.lines[1].contains(`"period":501081,"session":"p_`)
+  expect Log.lines[1].ends_with(`"cents":250}`)
+}
+
+test "the rotation length has to be above zero" {
+  expect new(0s) fails InvalidRotation { rotation: 0s }
+  expect new(-1h) fails InvalidRotation { .. }
+  expect new(1us) succeeds
+}
