@@ -51,7 +51,7 @@ internal fn State.stamp(edit self) -> Stamp uses Clock, Random {
 // Writes one line to the standard log. `session` is the wrapped id of the customer's session.
 pub fn log(level: Level, session: Personal, message: Literal, fields: [Field] = [])
     uses Log, Logger {
-  entries = fields.flat_map(each => each.entries)
+  entries = field.entries_of(fields)
   if Log.is_enabled(level) { line.write(level, message, Logger.stamp(), session, entries) }
 }
 

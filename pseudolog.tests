@@ -101,3 +101,27 @@ test "the rotation length has to be above zero" {
   expect new(-1h) fails InvalidRotation { .. }
   expect new(1us) succeeds
 }
+
+test "a value has the same pseudonym under any name and nesting" with Logger = new(1h) {
+  ann = wrap("ann@example.com")
+  pseudonym = logged_pseudonym("session-1", "ann@example.com")
+  info(wrap("session-1"), "sent", [
+    field.group("order", [
+      field.group("buyer", [field.personal("login", ann)]),
+      field.list("copies", [[field.number("pages", 2)], [], [field.personal("to", ann)]]),
+      field.group("empty", []),
+    ]),
+  ])
+
+  expect latest_line().ends_with(
+    " order.buyer.login=\"{pseudonym}\" order.copies.0.pages=2 order.copies.2.to=\"{pseudonym}\""
+  )
+}
+
+test "a value that's nested 1,000 deep is still replaced" with Logger = new(1h) {
+  pseudonym = logged_pseudonym("session-1", "ann@example.com")
+  var nested = field.personal("email", wrap("ann@example.com"))
+  for _ in 0..1000 { nested = field.group("in", [nested]) }
+  info(wrap("session-1"), "seen", [nested])
+  expect latest_line().ends_with(" {"in.".repeat(1000)}email=\"{pseudonym}\"")
+}
