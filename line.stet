@@ -6,7 +6,11 @@ import ./personal { Personal, is_pseudonym }
 
 internal type Plain = text(Text) | number(Int)
 internal type Value = wrapped(Personal) | plain(Plain)
-internal data Entry { name: LogLine, value: Value }
+
+// `name` is what's written, such as `Copies.0.to`. `path` is what's matched against the names that
+// are declared personal. It's in lower case, has no positions and ends in dots, as in
+// `.copies.to.`.
+internal data Entry { name: LogLine, path: Text, value: Value }
 
 // When a line was logged. There's no secret if the clock has gone back to a forgotten period.
 internal data Stamp { time: Moment, period: Int, secret: Secret? }

@@ -4,6 +4,7 @@
 pub module
 
 import system
+import ./declared { Declared }
 import ./field
 import ./keyring { Keyring, Rotation, period_of }
 import ./line { Stamp }
@@ -19,7 +20,7 @@ pub fn wrap(take value: Text) -> Personal { Personal.wrap(value) }
 // Provide this once, around all of the program's tasks and cores, so that they share its secrets.
 pub locked port Logger = State
 
-pub port type State { keyring: Keyring }
+pub port type State { keyring: Keyring, declared: Frozen<Declared> }
 
 pub data InvalidRotation { rotation: Duration }
 
@@ -29,13 +30,26 @@ InvalidRotation is Shown {
   }
 }
 
-// Returns a provider for Logger, whose pseudonyms change every `rotation`.
-pub fn new(rotation: Duration) -> State fails InvalidRotation {
+// A field that's declared personal arrived unwrapped. This has its name, and never its value.
+pub data Unwrapped { name: Text }
+
+Unwrapped is Shown {
+  fn text(self) -> Text {
+    "the field {@name} is declared personal, but its value isn't wrapped"
+  }
+}
+
+// Returns a provider for Logger, whose pseudonyms change every `rotation`. A field that has one of
+// `personal_names`, or is nested in one that does, has to be wrapped.
+pub fn new(rotation: Duration, personal_names: [Str]) -> State fails InvalidRotation {
   claim fails == (rotation <= 0s)
   claim if succeeds { result.keyring.rotation == rotation }
 
-  State { keyring: Keyring.new(Rotation.of(rotation) else fail InvalidRotation { rotation }) }
+  length = Rotation.of(rotation) else fail InvalidRotation { rotation }
+  State { keyring: Keyring.new(length), declared: Frozen.of(Declared.new(personal_names)) }
 }
+
+internal fn State.declared_names(self) -> Frozen<Declared> { @declared }
 
 // The clock is read under the lock. Otherwise another core could begin the next period between the
 // reading and the lookup, and this line would find its secret forgotten.
@@ -49,24 +63,40 @@ internal fn State.stamp(edit self) -> Stamp uses Clock, Random {
 }
 
 // Writes one line to the standard log. `session` is the wrapped id of the customer's session.
-pub fn log(level: Level, session: Personal, message: Literal, fields: [Field] = [])
+pub fn log(level: Level, session: Personal, message: Literal, fields: [Field] = []) fails Unwrapped
     uses Log, Logger {
+  claim last Logger.declared_names returned declared
+    and succeeds == declared.accepts(field.entries_of(fields))
+  claim if fails { Log.record never called }
+  claim if succeeds and Log.is_enabled(level: level) returned true { Log.record.calls.size == 1 }
+  claim never uses Log except [Log.is_enabled, line.write]
+
   entries = field.entries_of(fields)
+
+  // This is tested at every level, so that turning on debug lines can't make a program fail.
+  if Logger.declared_names().find_unwrapped(entries) is some(at) {
+    fail Unwrapped { name: entries[at].name.unquoted() }
+  }
+
   if Log.is_enabled(level) { line.write(level, message, Logger.stamp(), session, entries) }
 }
 
-pub fn debug(session: Personal, message: Literal, fields: [Field] = []) uses Log, Logger {
+pub fn debug(session: Personal, message: Literal, fields: [Field] = []) fails Unwrapped
+    uses Log, Logger {
   log(:debug, session, message, fields)
 }
 
-pub fn info(session: Personal, message: Literal, fields: [Field] = []) uses Log, Logger {
+pub fn info(session: Personal, message: Literal, fields: [Field] = []) fails Unwrapped
+    uses Log, Logger {
   log(:info, session, message, fields)
 }
 
-pub fn warn(session: Personal, message: Literal, fields: [Field] = []) uses Log, Logger {
+pub fn warn(session: Personal, message: Literal, fields: [Field] = []) fails Unwrapped
+    uses Log, Logger {
   log(:warn, session, message, fields)
 }
 
-pub fn error(session: Personal, message: Literal, fields: [Field] = []) uses Log, Logger {
+pub fn error(session: Personal, message: Literal, fields: [Field] = []) fails Unwrapped
+    uses Log, Logger {
   log(:error, session, message, fields)
 }

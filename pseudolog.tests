@@ -7,6 +7,8 @@ with Log = FakeLog.new(), Clock = FakeClock { frozen: true }
 
 const hour_ms = 3_600_000
 
+fn hourly() -> State { new(1h, ["email", " Address", "buyer.name"]) }
+
 // Reads a text field of a plain line.
 fn value_in(written: Str, name: Str) -> Text {
   (_, after) = written.cut_text(" {name}=\"")
@@ -20,7 +22,7 @@ fn logged_pseudonym(session: Str, email: Str) -> Text {
   value_in(latest_line(), "email")
 }
 
-test "a line has its time, its period, pseudonyms and its ordinary fields" with Logger = new(1h) {
+test "a line has its time, its period, pseudonyms and its ordinary fields" with Logger = hourly() {
   info(wrap("session-1"), "order paid", [
     field.personal("email", wrap("ann@example.com")),
     field.number("cents", 250),
@@ -36,7 +38,7 @@ test "a line has its time, its period, pseudonyms and its ordinary fields" with 
   ]
 }
 
-test "a pseudonym lasts for its session and its period" with Logger = new(1h) {
+test "a pseudonym lasts for its session and its period" with Logger = hourly() {
   first = logged_pseudonym("session-1", "ann@example.com")
   expect logged_pseudonym("session-1", "bob@example.com") != first
   expect logged_pseudonym("session-2", "ann@example.com") != first
@@ -46,7 +48,7 @@ test "a pseudonym lasts for its session and its period" with Logger = new(1h) {
   expect logged_pseudonym("session-1", "ann@example.com") != first
 }
 
-test "a session that outlasts a period doesn't link the two" with Logger = new(1h) {
+test "a session that outlasts a period doesn't link the two" with Logger = hourly() {
   info(wrap("session-1"), "seen")
   Clock.ms += hour_ms
   info(wrap("session-1"), "seen")
@@ -54,12 +56,12 @@ test "a session that outlasts a period doesn't link the two" with Logger = new(1
 }
 
 test "two loggers don't share a secret" {
-  first = with Logger = new(1h) { logged_pseudonym("session-1", "ann@example.com") }
-  second = with Logger = new(1h) { logged_pseudonym("session-1", "ann@example.com") }
+  first = with Logger = hourly() { logged_pseudonym("session-1", "ann@example.com") }
+  second = with Logger = hourly() { logged_pseudonym("session-1", "ann@example.com") }
   expect first != second
 }
 
-test "a line from a forgotten period is written without pseudonyms" with Logger = new(1h) {
+test "a line from a forgotten period is written without pseudonyms" with Logger = hourly() {
   _ = logged_pseudonym("session-1", "ann@example.com")
   Clock.ms += hour_ms
   second = logged_pseudonym("session-1", "ann@example.com")
@@ -70,17 +72,18 @@ test "a line from a forgotten period is written without pseudonyms" with Logger 
   expect logged_pseudonym("session-1", "ann@example.com") == second
 }
 
-test "a field can't pass for one of the logger's own" with Logger = new(1h) {
+test "a field can't pass for one of the logger's own" with Logger = hourly() {
   info(wrap("session-1"), "seen", [field.text("session", "web"), field.number("period", 3)])
   expect latest_line().ends_with(` field_session="web" field_period=3`)
 }
 
-test "a long text is written whole" with Logger = new(1h) {
+test "a long text is written whole" with Logger = hourly() {
   info(wrap("session-1"), "seen", [field.text("trace", "x".repeat(5000))])
   expect latest_line().count("x") == 5000
 }
 
-test "the standard JSON logger formats the lines, and filters them by level" with Logger = new(1h) {
+test "the standard JSON logger formats the lines, and filters them by level"
+    with Logger = hourly() {
   session = wrap("session-1")
   with Log = logging.JsonLogger.new(min_level: :warn) {
     debug(session, "first")
@@ -97,12 +100,12 @@ test "the standard JSON logger formats the lines, and filters them by level" wit
 }
 
 test "the rotation length has to be above zero" {
-  expect new(0s) fails InvalidRotation { rotation: 0s }
-  expect new(-1h) fails InvalidRotation { .. }
-  expect new(1us) succeeds
+  expect new(0s, []) fails InvalidRotation { rotation: 0s }
+  expect new(-1h, []) fails InvalidRotation { .. }
+  expect new(1us, []) succeeds
 }
 
-test "a value has the same pseudonym under any name and nesting" with Logger = new(1h) {
+test "a value has the same pseudonym under any name and nesting" with Logger = hourly() {
   ann = wrap("ann@example.com")
   pseudonym = logged_pseudonym("session-1", "ann@example.com")
   info(wrap("session-1"), "sent", [
@@ -118,10 +121,45 @@ test "a value has the same pseudonym under any name and nesting" with Logger = n
   )
 }
 
-test "a value that's nested 1,000 deep is still replaced" with Logger = new(1h) {
+test "a value that's nested 1,000 deep is still replaced" with Logger = hourly() {
   pseudonym = logged_pseudonym("session-1", "ann@example.com")
   var nested = field.personal("email", wrap("ann@example.com"))
   for _ in 0..1000 { nested = field.group("in", [nested]) }
   info(wrap("session-1"), "seen", [nested])
   expect latest_line().ends_with(" {"in.".repeat(1000)}email=\"{pseudonym}\"")
+}
+
+test "a declared field that arrives unwrapped is refused, and nothing is written"
+    with Logger = hourly() {
+  (unwrapped, name) = each(
+    (field.text("email", "ann@example.com"), "email"),
+    (field.text("email", ""), "email"),
+    (field.number("EMAIL", 7), "EMAIL"),
+    (field.text("user.email", "ann@example.com"), "user.email"),
+    (field.group("user", [field.text("email", "ann@example.com")]), "user.email"),
+    (field.group("address", [field.text("city", "Leeds")]), "address.city"),
+    (field.list("address", [[field.text("line", "1 Elm Row")]]), "address.0.line"),
+    (field.list("Buyer", [[], [field.text("name", "Ann")]]), "Buyer.1.name"),
+  )
+
+  fields = [field.number("cents", 1), unwrapped]
+  expect info(wrap("session-1"), "seen", fields) fails Unwrapped { name }
+  expect Log.lines.is_empty()
+}
+
+test "a name that only resembles a declared one is accepted" with Logger = hourly() {
+  info(wrap("session-1"), "seen", [
+    field.number("emails_sent", 2),
+    field.text("name", "checkout"),
+    field.group("buyer", [field.text("plan", "team")]),
+    field.group("address", [field.personal("city", wrap("Leeds"))]),
+  ])
+
+  expect Log.lines.size == 1
+}
+
+test "a field is refused even at a level that's turned off" with Logger = hourly() {
+  with Log = logging.JsonLogger.new(min_level: :info) {
+    expect debug(wrap("session-1"), "seen", [field.text("email", "a@b.c")]) fails Unwrapped { .. }
+  }
 }
