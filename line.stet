@@ -30,8 +30,14 @@ internal fn write(
     record.fields.size == 3 + entries.size
       and is_mask_of(record.fields[2].value, session, session, stamp.secret)
       and every at, entry in entries {
-        if entry.value is :wrapped(value) {
-          is_mask_of(record.fields[3 + at].value, value, session, stamp.secret)
+        match entry.value {
+          :wrapped(value) => is_mask_of(record.fields[3 + at].value, value, session, stamp.secret)
+          :plain(plain) => if repeats_wrapped(plain.to_text(), session, entries) {
+            record.fields[3 + at].value is :text(text)
+              and (is_pseudonym(text) or text == "withheld")
+          } else {
+            is_unchanged(record.fields[3 + at].value, plain)
+          }
         }
       }
   }
@@ -41,7 +47,7 @@ internal fn write(
   // A session can outlast a period, so its real id would link its pseudonyms across periods.
   masked_session = mask(session, session, stamp.secret)
   names = entries.map(entry => written_name(entry.name))
-  values = entries.map(entry => written_value(entry.value, session, stamp.secret))
+  values = entries.map(entry => written_value(entry.value, session, entries, stamp.secret))
   var fields: List<LogField> = [
     LogField.text("at", time),
     LogField.number("period", stamp.period),
@@ -59,10 +65,25 @@ fn written_name(name: LogLine) -> LogLine {
   if own_names.has(name.unquoted()) { "field_{name}" } else { name }
 }
 
-fn written_value(value: Value, session: Personal, secret: Secret?) -> Plain {
+// An ordinary value that repeats a wrapped one, as an error message might, is replaced whole.
+// Replacing just the match would let a reader work it out from the text around it, and refusing the
+// line would let a customer stay out of the log by choosing a one-letter name.
+fn written_value(value: Value, session: Personal, entries: [Entry], secret: Secret?) -> Plain {
   match value {
     :wrapped(wrapped) => :text(mask(wrapped, session, secret))
-    :plain(plain) => plain
+    :plain(plain) => {
+      text = plain.to_text()
+      is_repeat = session.occurs_in(text)
+        or entries.any(entry => entry.value is :wrapped(wrapped) and wrapped.occurs_in(text))
+      if is_repeat { :text(mask(Personal.wrap(text), session, secret)) } else { plain }
+    }
+  }
+}
+
+fn Plain.to_text(self) -> Text {
+  match self {
+    :text(text) => text
+    :number(number) => "{number}"
   }
 }
 
@@ -81,5 +102,17 @@ spec fn is_mask_of(written: LogValue, value: Personal, session: Personal, secret
   written is :text(text) and match secret {
     some(current) => text == value.pseudonym(session, current) and is_pseudonym(text)
     none => text == "withheld"
+  }
+}
+
+spec fn repeats_wrapped(text: Str, session: Personal, entries: [Entry]) -> Bool {
+  session.occurs_in(text)
+    or any entry in entries { entry.value is :wrapped(value) and value.occurs_in(text) }
+}
+
+spec fn is_unchanged(written: LogValue, plain: Plain) -> Bool {
+  match plain {
+    :text(given) => written is :text(text) and text == given
+    :number(given) => written is :number(number) and number == given
   }
 }

@@ -14,6 +14,11 @@ internal fn Personal.wrap(take text: Text) -> Personal {
 
 fn Personal.bytes(self) -> [u8] { reveal @hidden.bytes }
 
+// This stays inside the package, since a caller could use it to guess a value.
+internal fn Personal.occurs_in(self, text: Str) -> Bool {
+  not @bytes().is_empty() and text.bytes.contains(@bytes())
+}
+
 // Returns "p_" and 16 letters, which spell the whole of a 64-bit keyed hash.
 internal fn Personal.pseudonym(self, session: Personal, secret: Secret) -> Text {
   claim is_pseudonym(result)

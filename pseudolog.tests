@@ -163,3 +163,43 @@ test "a field is refused even at a level that's turned off" with Logger = hourly
     expect debug(wrap("session-1"), "seen", [field.text("email", "a@b.c")]) fails Unwrapped { .. }
   }
 }
+
+test "an ordinary field that repeats a wrapped value is replaced too" with Logger = hourly() {
+  info(wrap("session-1"), "bounced", [
+    field.text("login", "ann@example.com"),
+    field.text("reason", "no such mailbox: ann@example.com"),
+    field.text("url", "/cart?id=session-1"),
+    field.number("reference", 9_31415926),
+    field.text("plan", "team"),
+    field.group("user", [
+      field.personal("email", wrap("ann@example.com")),
+      field.personal("account", wrap("31415926")),
+    ]),
+  ])
+
+  written = latest_line()
+  expect not ["ann@example.com", "session-1", "31415926"].any(value => written.contains(value))
+  expect value_in(written, "login") == value_in(written, "user.email")
+  expect ["reason", "url", "reference"].all(name => value_in(written, name).starts_with("p_"))
+  expect value_in(written, "plan") == "team"
+}
+
+test "an empty wrapped value gets a pseudonym, and hides nothing else" with Logger = hourly() {
+  info(wrap(""), "seen", [field.personal("email", wrap("")), field.text("plan", "team")])
+  expect value_in(latest_line(), "email").starts_with("p_")
+  expect value_in(latest_line(), "plan") == "team"
+}
+
+// The @ rules out a chance match with the line's fixed text, which NOTES.md sets aside.
+test "no line has a wrapped value's bytes" (start: Text, before: Text, after: Text)
+    with Logger = hourly() {
+  value = "{start}@x"
+  fields = [
+    field.text("note", "{before}{value}{after}"),
+    field.list("to", [[field.personal("login", wrap(value))]]),
+  ]
+
+  info(wrap("session-1"), "seen", fields)
+  with Log = logging.JsonLogger.new() { info(wrap("session-1"), "seen", fields) }
+  expect Log.lines.size == 2 and not Log.lines.any(written => written.contains("@x"))
+}
