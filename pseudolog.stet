@@ -4,6 +4,7 @@
 pub module
 
 import system
+import tasks
 import ./declared { Declared }
 import ./field
 import ./keyring { Keyring, Rotation, period_of }
@@ -60,6 +61,20 @@ internal fn State.stamp(edit self) -> Stamp uses Clock, Random {
 
   time = Clock.now()
   Stamp { time, period: period_of(time, @keyring.rotation), secret: @keyring.secret_for(time) }
+}
+
+// Forgets each secret as its period ends, until it's canceled. Run it beside the program's work, or
+// an ended period's secret stays in memory until the next line is logged.
+pub fn forget_on_schedule() uses Logger, tasks {
+  // A sleep doesn't notice the clock being set, so this looks at the clock every second.
+  while tasks.sleep(min(Logger.forget_ended(), 1s)) is :woke {}
+}
+
+// Returns how long the current period has left.
+internal fn State.forget_ended(edit self) -> Duration uses Clock {
+  now = Clock.now()
+  @keyring.forget_ended(now)
+  @keyring.rotation - now.micros().floor_mod(@keyring.rotation.micros()) * 1us
 }
 
 // Writes one line to the standard log. `session` is the wrapped id of the customer's session.

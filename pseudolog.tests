@@ -203,3 +203,26 @@ test "no line has a wrapped value's bytes" (start: Text, before: Text, after: Te
   with Log = logging.JsonLogger.new() { info(wrap("session-1"), "seen", fields) }
   expect Log.lines.size == 2 and not Log.lines.any(written => written.contains("@x"))
 }
+
+test "a secret is forgotten as its period ends, even if nothing more is logged"
+    with Clock = FakeClock.new(), Logger = new(2500ms, []) {
+  tasks.cancel_when(() => {
+    _ = tasks.sleep(700ms)
+    info(wrap("session-1"), "seen")
+    _ = tasks.sleep(1799ms)
+    expect Logger.keyring.secrets.size == 1
+    _ = tasks.sleep(2ms)
+    expect Logger.keyring.secrets.is_empty()
+  }, forget_on_schedule)
+}
+
+test "a secret is forgotten within a second if the clock is set past its period"
+    with Logger = hourly() {
+  tasks.cancel_when(() => {
+    info(wrap("session-1"), "seen")
+    _ = tasks.sleep(10ms)
+    Clock.ms += hour_ms
+    _ = tasks.sleep(1s)
+    expect Logger.keyring.secrets.is_empty()
+  }, forget_on_schedule)
+}
