@@ -28,6 +28,8 @@ internal fn write(
   claim Log.record.calls.size == 1
   claim before Log.record(record) {
     record.fields.size == 3 + entries.size
+      and record.fields[1].value is :number(period)
+      and period == stamp.period
       and is_mask_of(record.fields[2].value, session, session, stamp.secret)
       and every at, entry in entries {
         match entry.value {

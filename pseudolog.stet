@@ -58,6 +58,7 @@ internal fn State.stamp(edit self) -> Stamp uses Clock, Random {
   claim last Clock.now returned now and result.time == now
   claim result.period == period_of(result.time, old @keyring.rotation)
   claim if result.secret is some(found) { found.period == result.period }
+  claim identical(result.secret, @keyring.secrets.get(result.period))
 
   time = Clock.now()
   Stamp { time, period: period_of(time, @keyring.rotation), secret: @keyring.secret_for(time) }
@@ -83,7 +84,17 @@ pub fn log(level: Level, session: Personal, message: Literal, fields: [Field] = 
   claim last Logger.declared_names returned declared
     and succeeds == declared.accepts(field.entries_of(fields))
   claim if fails { Log.record never called }
-  claim if succeeds and Log.is_enabled(level: level) returned true { Log.record.calls.size == 1 }
+  claim if succeeds {
+    Log.record.calls.size == 1 or Log.is_enabled(level: level) returned false
+  }
+
+  claim before line.write(_, _, stamp, whose, written) {
+    last Logger.stamp returned latest
+      and identical(stamp, latest)
+      and identical(whose, session)
+      and identical(written, field.entries_of(fields))
+  }
+
   claim never uses Log except [Log.is_enabled, line.write]
 
   entries = field.entries_of(fields)
