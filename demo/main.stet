@@ -1,0 +1,55 @@
+// A shop that logs two customers' orders, and then one more after the pseudonyms have rotated.
+// ROTATION sets the rotation length, which is one second here so that there's little to wait for.
+
+import logging
+import pseudolog { Personal }
+import settings
+import tasks
+import pseudolog/field
+
+data Customer { session: Personal, email: Personal, address: Personal }
+
+// Personal values are wrapped as they come in, so the rest of the program can't print them.
+fn sign_in(session: Str, email: Str, address: Str) -> Customer {
+  customer = Customer {
+    session: pseudolog.wrap(session),
+    email: pseudolog.wrap(email),
+    address: pseudolog.wrap(address),
+  }
+
+  pseudolog.info(customer.session, "signed in", [field.personal("email", customer.email)])
+  customer
+}
+
+fn check_out(customer: Customer, cents: Int) {
+  pseudolog.info(customer.session, "order paid", [
+    field.personal("email", customer.email),
+    field.number("cents", cents),
+    field.group("shipping", [
+      field.personal("address", customer.address),
+      field.text("method", "express"),
+    ]),
+  ])
+}
+
+fn run_shop(rotation: Duration) {
+  ann = sign_in("6f1c0a9e52d7", "ann@example.com", "1 Elm Row")
+  bob = sign_in("b83e47d1c905", "bob@example.com", "22 Oak Lane")
+  check_out(ann, 2500)
+  check_out(bob, 990)
+
+  // This forgets to wrap the email, so it's refused.
+  pseudolog.info(ann.session, "receipt sent", [field.text("email", "ann@example.com")]) catch e {
+    logging.error("a line was refused", [("reason", "{e}")])
+  }
+
+  if tasks.sleep(rotation) is :woke { check_out(ann, 400) }
+}
+
+fn main() {
+  rotation = settings.duration("ROTATION") else 1s
+  with Log = logging.JsonLogger.new(),
+      pseudolog.Logger = pseudolog.new(rotation, ["email", "address"]) {
+    tasks.cancel_when(() => run_shop(rotation), pseudolog.forget_on_schedule)
+  }
+}
