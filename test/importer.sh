@@ -1,0 +1,69 @@
+#!/bin/sh
+# Adds the package to a new program, without trusting it, and builds that as a user would.
+set -e
+package=$PWD
+work=$(mktemp -d)
+trap 'rm -rf "$work"' EXIT
+cd "$work"
+mkdir src
+head -n 1 "$package/package.stet" > package.stet
+stet add "$package" acme/pseudolog > /dev/null
+echo "  may use Clock, Log, Random, tasks" >> package.stet
+
+# Builds a program that has a wrapped `email` and a logger, and then runs the given statements.
+build() {
+  cat > src/main.stet <<STET
+import acme/pseudolog { Personal }
+import acme/pseudolog/field
+
+shared port Inbox = Waiting { put, next }
+type Waiting { emails: List<Personal> = [] }
+fn Waiting.put(edit self, take email: Personal) { @emails.push(email) }
+fn Waiting.next(edit self) -> Personal? { @emails.pop() }
+
+fn main() {
+  email = pseudolog.wrap("ann@example.com")
+  session = pseudolog.wrap("6f1c0a9e52d7")
+  with pseudolog.Logger = pseudolog.new(1h, ["email"]), Inbox = Waiting {} {
+    $1
+  }
+}
+STET
+  stet build src/main.stet --dev -o program > build.log 2>&1
+}
+
+run() {
+  build "$1" || { cat build.log; exit 1; }
+  ./program 2> lines.log
+  if grep -q -e '@example.com' -e 6f1c0a9e52d7 lines.log; then echo "leaked by: $1"; exit 1; fi
+}
+
+refuse() {
+  if build "$2"; then echo "this was built: $2"; exit 1; fi
+  grep -q "error: $1:" build.log || { echo "expected $1 for: $2"; cat build.log; exit 1; }
+}
+
+# A wrapped value can pass through the program's own ports.
+run 'Inbox.put(email)
+    pseudolog.info(session, "sent", [field.personal("to", Inbox.next() else panic("lost"))])'
+grep -q '^info: sent .* to="p_[a-z]\{16\}"$' lines.log
+
+# A very large line. Each of its 3,000 ordinary values is searched for 3,000 wrapped ones.
+run 'pseudolog.info(session, "sent", [field.list("to", List.filled_by(3000, n => [
+      field.personal("email", pseudolog.wrap("user{n}@example.com")),
+      field.text("reply", if n % 2 == 0 { "ok" } else { "user{n}@example.com bounced" }),
+    ]))])'
+test "$(grep -o '="p_' lines.log | wc -l)" -eq 4501
+test "$(grep -o '="ok"' lines.log | wc -l)" -eq 1500
+
+# Nothing outside the package can read a wrapped value or a secret.
+refuse interpolation-type 'Log.line("{email}")'
+refuse not-comparable 'Log.line("{email == session}")'
+refuse private-field 'Log.line("{reveal email.hidden.size}")'
+refuse not-public 'Log.line("{email.bytes()}")'
+refuse not-public 'Log.line("{email.occurs_in("ann@example.com")}")'
+refuse not-public '_ = pseudolog.Logger.stamp()'
+
+# Data can't get into a message or a field's name.
+refuse type-mismatch 'pseudolog.info(session, "sent to {Env.args().size}")'
+refuse type-mismatch 'pseudolog.info(session, "sent", [field.number("to {Env.args().size}", 1)])'
