@@ -20,3 +20,19 @@
    secret is never used for a timestamp outside it.
 5. Each period's secret is drawn fresh, and forgotten when the period ends.
 6. A field that's declared personal and arrives unwrapped is refused, not written.
+
+## Other rules
+- A line's timestamp is the wall clock's time, which is written as `at`, with its period as `period`.
+  The `time` that the JSON logger adds is read a moment later, and can fall in the next period.
+- Periods count from the start of 1970 in UTC, so a rotation of 24 hours happens at midnight UTC.
+- Values are equal if their bytes are, so `Ann@example.com` and `ann@example.com` differ.
+- A declared name matches whole parts of a field's dotted name, at any depth, ignoring ASCII case and
+  list positions. It covers all that's nested in that field, and may have dots, as in `buyer.name`.
+- An unwrapped declared field is refused even if its line's level is turned off.
+- A field called `at`, `period` or `session` is written with the prefix `field_`.
+- Fields are written whole and in the order given, even if two share a name. An empty group or list
+  writes nothing.
+- An empty wrapped value gets a pseudonym, and doesn't count as being contained in other values.
+- If the clock is set ahead and then back, only periods whose secrets were drawn and forgotten are
+  `withheld`. For that, the logger remembers the number of each period in which it wrote a line.
+- A wrapped value can cross any port, so code in another language that provides one can read it.
