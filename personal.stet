@@ -42,12 +42,7 @@ fn spell(hash: u64) -> Text {
   claim is_pseudonym(result)
 
   var text = "p_"
-  for digit in 0..16 {
-    invariant text.size == 2 + digit and text[0] == 'p' and text[1] == '_'
-    invariant every at in 2..text.size { is_consonant(text[at]) }
-
-    text.push(letters[Int((hash >> (4 * digit)) & 15)])
-  }
+  for digit in 0..16 { text.push(letters[Int((hash >> (4 * digit)) & 15)]) }
 
   text
 }
