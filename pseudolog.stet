@@ -59,6 +59,13 @@ internal fn State.stamp(edit self) -> Stamp uses Clock, Random {
   claim result.period == period_of(result.time, old @keyring.rotation)
   claim if result.secret is some(found) { found.period == result.period }
   claim identical(result.secret, @keyring.secrets.get(result.period))
+  claim (result.secret is none)
+    == ((old @keyring).drawn.has(result.period) and not (old @keyring).secrets.has(result.period))
+  claim if (old @keyring).secrets.has(result.period) {
+    identical(result.secret, (old @keyring).secrets.get(result.period))
+  }
+
+  claim every period, _ in @keyring.secrets { period >= result.period }
 
   time = Clock.now()
   Stamp { time, period: period_of(time, @keyring.rotation), secret: @keyring.secret_for(time) }
