@@ -26,7 +26,16 @@ fn Secret.draw(period: Int) -> Secret uses Random {
   Secret { period, key }
 }
 
-pub fn Secret.hash(self, bytes: [u8]) -> u64 { siphash.siphash(@key, bytes) }
+pub fn Secret.hash(self, bytes: [u8]) -> u64 {
+  claim result == @siphash_2_4(bytes)
+
+  siphash.siphash(@key, bytes)
+}
+
+// SipHash-2-4 as its paper defines it, under all 16 bytes of the key.
+pub spec fn Secret.siphash_2_4(self, bytes: [u8]) -> u64 {
+  siphash.siphash_spec(@key[..], bytes, 2, 4)
+}
 
 // There's normally one secret at most. But if the clock goes back, a later period hasn't ended, so
 // its secret stays. `drawn` lists each period and not just the latest, so that a clock that was

@@ -9,10 +9,15 @@ sealed Hidden from host to host
 pub type Personal { hidden: Frozen<Hidden<Text>> }
 
 internal fn Personal.wrap(take text: Text) -> Personal {
+  claim result.contents() == old text.bytes
+
   Personal { hidden: Frozen.of(Hidden(text)) }
 }
 
 fn Personal.bytes(self) -> [u8] { reveal @hidden.bytes }
+
+// What was wrapped. Only claims can call this.
+internal spec fn Personal.contents(self) -> [u8] { @bytes() }
 
 // This stays inside the package, since a caller could use it to guess a value.
 internal fn Personal.occurs_in(self, text: Str) -> Bool {
@@ -22,12 +27,15 @@ internal fn Personal.occurs_in(self, text: Str) -> Bool {
 // Returns "p_" and 16 letters, which spell the whole of a 64-bit keyed hash.
 internal fn Personal.pseudonym(self, session: Personal, secret: Secret) -> Text {
   claim is_pseudonym(result)
+  claim spells(result, secret.siphash_2_4(framed(session.contents(), @contents())))
 
   spell(secret.hash(hash_input(session.bytes(), @bytes())))
 }
 
 // The session's size comes first, or "ab" in session "1" would hash as "b" does in session "1a".
 fn hash_input(session: [u8], value: [u8]) -> List<u8> {
+  claim result == framed(session, value)
+
   var input = List<u8>()
   input.put_le64(u64(session.size))
   input.extend(session)
@@ -39,7 +47,7 @@ fn hash_input(session: [u8], value: [u8]) -> List<u8> {
 const letters = "bcdfghjkmnpqrstv"
 
 fn spell(hash: u64) -> Text {
-  claim is_pseudonym(result)
+  claim is_pseudonym(result) and spells(result, hash)
 
   var text = "p_"
   for digit in 0..16 { text.push(letters[Int((hash >> (4 * digit)) & 15)]) }
@@ -55,6 +63,43 @@ internal spec fn is_pseudonym(text: Str) -> Bool {
 }
 
 spec fn is_consonant(byte: u8) -> Bool { byte is 'b'..='z' and byte is not 'e' | 'i' | 'o' | 'u' }
+
+// What's hashed: the session's size in eight bytes, and then all of the session and the value.
+spec fn framed(session: [u8], value: [u8]) -> [u8] {
+  u64.wrap(session.size).le_bytes()[..] + session + value
+}
+
+// Each letter stands for four bits of the hash, starting with the lowest.
+spec fn spells(text: [u8], hash: u64) -> Bool {
+  text.size == 18
+    and every digit in 0..16 { text[2 + digit] == letters[Int((hash >> (4 * digit)) & 15)] }
+}
+
+// No two pairs of a session and a value are hashed as the same bytes.
+pub proof fn framing_loses_nothing(session: Str, value: Str, other_session: Str, other_value: Str) {
+  require framed(session.bytes, value.bytes) == framed(other_session.bytes, other_value.bytes)
+
+  claim session == other_session and value == other_value
+}
+
+// No two hashes are spelled alike. So two customers only share a pseudonym if SipHash collides.
+pub proof fn spelling_loses_nothing(text: Str, hash: u64, other: u64) {
+  require spells(text.bytes, hash) and spells(text.bytes, other)
+
+  claim hash == other
+
+  prove every a in 0..16 {
+    every b in 0..16 {
+      if letters[a] == letters[b] { a == b }
+    }
+  }
+
+  prove every digit in 0..16 {
+    ((hash >> (4 * digit)) & 15) == ((other >> (4 * digit)) & 15)
+  }
+
+  prove hash == other by bits
+}
 
 // A pseudonym depends on nothing but the value's text, the session's text and the secret.
 pub proof fn equal_values_match(

@@ -16,7 +16,11 @@ pub type Field = field.Field
 pub type Level = system.LogLevel
 
 // Call this where a personal value enters the program. There's no way to unwrap one.
-pub fn wrap(take value: Text) -> Personal { Personal.wrap(value) }
+pub fn wrap(take value: Text) -> Personal {
+  claim result.contents() == old value.bytes
+
+  Personal.wrap(value)
+}
 
 // Provide this once, around all of the program's tasks and cores, so that they share its secrets.
 pub locked port Logger = State
