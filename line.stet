@@ -2,7 +2,7 @@
 
 import system { LogField, LogLevel, LogRecord, LogValue }
 import ./keyring { Secret }
-import ./personal { Personal, is_pseudonym }
+import ./personal { Personal, is_pseudonym, is_pseudonym_of }
 
 internal type Plain = text(Text) | number(Int)
 internal type Value = wrapped(Personal) | plain(Plain)
@@ -30,18 +30,30 @@ internal fn write(
     record.fields.size == 3 + entries.size
       and record.fields[1].value is :number(period)
       and period == stamp.period
-      and is_mask_of(record.fields[2].value, session, session, stamp.secret)
+      and is_mask_of(record.fields[2].value, session.contents(), session, stamp.secret)
       and every at, entry in entries {
+        written = record.fields[3 + at].value
         match entry.value {
-          :wrapped(value) => is_mask_of(record.fields[3 + at].value, value, session, stamp.secret)
-          :plain(plain) => if repeats_wrapped(plain.to_text(), session, entries) {
-            record.fields[3 + at].value is :text(text)
-              and (is_pseudonym(text) or text == "withheld")
+          :wrapped(value) => is_mask_of(written, value.contents(), session, stamp.secret)
+          :plain(plain) => if repeats_wrapped(plain.as_read(), session, entries) {
+            is_mask_of(written, plain.as_read(), session, stamp.secret)
           } else {
-            is_unchanged(record.fields[3 + at].value, plain)
+            is_unchanged(written, plain)
           }
         }
       }
+  }
+
+  // Whoever reads the log finds no wrapped value in the session or in any of the caller's fields.
+  claim before Log.record(record) {
+    every at in 2..record.fields.size {
+      match record.fields[at].value {
+        :text(text) | :line(text) => is_pseudonym(text)
+          or text == "withheld"
+          or not repeats_wrapped(text.bytes, session, entries)
+        :number(number) => not repeats_wrapped(signed_decimal(number), session, entries)
+      }
+    }
   }
 
   time = "{stamp.time}"
@@ -100,16 +112,25 @@ fn log_field(name: LogLine, value: Plain) -> LogField {
   }
 }
 
-spec fn is_mask_of(written: LogValue, value: Personal, session: Personal, secret: Secret?) -> Bool {
+spec fn is_mask_of(written: LogValue, value: [u8], session: Personal, secret: Secret?) -> Bool {
   written is :text(text) and match secret {
-    some(current) => text == value.pseudonym(session, current) and is_pseudonym(text)
+    some(current) =>
+      is_pseudonym(text) and is_pseudonym_of(text.bytes, value, session.contents(), current)
     none => text == "withheld"
   }
 }
 
-spec fn repeats_wrapped(text: Str, session: Personal, entries: [Entry]) -> Bool {
-  session.occurs_in(text)
-    or any entry in entries { entry.value is :wrapped(value) and value.occurs_in(text) }
+spec fn repeats_wrapped(text: [u8], session: Personal, entries: [Entry]) -> Bool {
+  session.is_found_in(text)
+    or any entry in entries { entry.value is :wrapped(value) and value.is_found_in(text) }
+}
+
+// What a reader of the log would see, if the value were written as it is.
+spec fn Plain.as_read(self) -> [u8] {
+  match self {
+    :text(text) => text.bytes
+    :number(number) => signed_decimal(number)
+  }
 }
 
 spec fn is_unchanged(written: LogValue, plain: Plain) -> Bool {

@@ -21,13 +21,20 @@ internal spec fn Personal.contents(self) -> [u8] { @bytes() }
 
 // This stays inside the package, since a caller could use it to guess a value.
 internal fn Personal.occurs_in(self, text: Str) -> Bool {
+  claim result == @is_found_in(text.bytes)
+
   not @bytes().is_empty() and text.bytes.contains(@bytes())
+}
+
+// An empty value isn't found anywhere. Any other is, wherever all of its bytes are in a row.
+internal spec fn Personal.is_found_in(self, text: [u8]) -> Bool {
+  @contents().size > 0 and any at in 0..text.size { appears_at(text, @contents(), at) }
 }
 
 // Returns "p_" and 16 letters, which spell the whole of a 64-bit keyed hash.
 internal fn Personal.pseudonym(self, session: Personal, secret: Secret) -> Text {
   claim is_pseudonym(result)
-  claim spells(result, secret.siphash_2_4(framed(session.contents(), @contents())))
+  claim is_pseudonym_of(result.bytes, @contents(), session.contents(), secret)
 
   spell(secret.hash(hash_input(session.bytes(), @bytes())))
 }
@@ -63,6 +70,10 @@ internal spec fn is_pseudonym(text: Str) -> Bool {
 }
 
 spec fn is_consonant(byte: u8) -> Bool { byte is 'b'..='z' and byte is not 'e' | 'i' | 'o' | 'u' }
+
+internal spec fn is_pseudonym_of(text: [u8], value: [u8], session: [u8], secret: Secret) -> Bool {
+  spells(text, secret.siphash_2_4(framed(session, value)))
+}
 
 // What's hashed: the session's size in eight bytes, and then all of the session and the value.
 spec fn framed(session: [u8], value: [u8]) -> [u8] {

@@ -184,6 +184,30 @@ test "an ordinary field that repeats a wrapped value is replaced too" with Logge
   expect value_in(written, "plan") == "team"
 }
 
+// Every text of up to three letters from "aA1", so that values overlap in every way.
+fn short_text() -> Text {
+  List.filled_by(each(0..=3), _ => each("a", "A", "1")).join("")
+}
+
+test "a repeat is replaced however short it is, and wherever it is in the text"
+    with Logger = hourly() {
+  (value, note) = (short_text(), short_text())
+  info(wrap("session-x"), "seen", [field.text("note", note), field.personal("login", wrap(value))])
+  written = value_in(latest_line(), "note")
+  is_repeat = value != "" and note.replace(value, "") != note
+  expect written == if is_repeat { logged_pseudonym("session-x", note) } else { note }
+}
+
+test "a number that repeats a one-byte value is replaced" with Logger = hourly() {
+  (value, number) = each(("7", 7), ("7", 170), ("-", -5), ("0", 0))
+  info(wrap("session-x"), "seen", [
+    field.personal("login", wrap(value)),
+    field.number("count", number),
+  ])
+  written = value_in(latest_line(), "count")
+  expect written == logged_pseudonym("session-x", "{number}")
+}
+
 test "an empty wrapped value gets a pseudonym, and hides nothing else" with Logger = hourly() {
   info(wrap(""), "seen", [field.personal("email", wrap("")), field.text("plan", "team")])
   expect value_in(latest_line(), "email").starts_with("p_")
