@@ -27,9 +27,27 @@ internal fn write(
 ) uses Log {
   claim Log.record.calls.size == 1
   claim before Log.record(record) {
-    record.fields.size == 3 + entries.size
+    record.level == level and record.message == message_line(message)
+  }
+
+  // A line begins with its time, its period and its session, and no other field has their names.
+  claim before Log.record(record) {
+    record.fields.size >= 3
+      and record.fields[0].value is :text(time_text)
+      and time_text == "{stamp.time}"
       and record.fields[1].value is :number(period)
       and period == stamp.period
+      and every at, field in record.fields {
+        (field.name == "at") == (at == 0)
+          and (field.name == "period") == (at == 1)
+          and (field.name == "session") == (at == 2)
+      }
+  }
+
+  // The caller's fields follow in order, each with its value or a mask of it.
+  claim before Log.record(record) {
+    record.fields.size == 3 + entries.size
+      and every at, entry in entries { record.fields[3 + at].name == written_name(entry.name) }
       and is_mask_of(record.fields[2].value, session.contents(), session, stamp.secret)
       and every at, entry in entries {
         written = record.fields[3 + at].value
@@ -68,7 +86,17 @@ internal fn write(
     LogField.text("session", masked_session),
   ]
 
-  for at, value in values { fields.push(log_field(names[at], value)) }
+  spec own = fields
+  for at, value in values {
+    invariant fields.size == 3 + at and every done in 0..3 { identical(fields[done], own[done]) }
+    invariant every done in 0..at {
+      fields[3 + done].name == names[done] and is_unchanged(fields[3 + done].value, values[done])
+    }
+
+    invariant every done in 3..fields.size { not is_own_name(fields[done].name) }
+
+    fields.push(log_field(names[at], value))
+  }
 
   // By default, a record would cut each text at 1,000 bytes.
   Log.record(LogRecord("{message}", level, fields, :event, max_text_bytes: 1 << 56))
@@ -76,6 +104,9 @@ internal fn write(
 
 // The standard log gives a field called time, level or msg the same prefix.
 fn written_name(name: LogLine) -> LogLine {
+  claim not is_own_name(result)
+  claim if not is_own_name(name.unquoted()) { result == name }
+
   if own_names.has(name.unquoted()) { "field_{name}" } else { name }
 }
 
@@ -83,6 +114,16 @@ fn written_name(name: LogLine) -> LogLine {
 // Replacing just the match would let a reader work it out from the text around it, and refusing the
 // line would let a customer stay out of the log by choosing a one-letter name.
 fn written_value(value: Value, session: Personal, entries: [Entry], secret: Secret?) -> Plain {
+  claim match value {
+    :wrapped(wrapped) =>
+      result is :text(text) and is_mask(text, wrapped.contents(), session, secret)
+    :plain(plain) => if repeats_wrapped(plain.as_read(), session, entries) {
+      result is :text(text) and is_mask(text, plain.as_read(), session, secret)
+    } else {
+      result == plain
+    }
+  }
+
   match value {
     :wrapped(wrapped) => :text(mask(wrapped, session, secret))
     :plain(plain) => {
@@ -102,10 +143,14 @@ fn Plain.to_text(self) -> Text {
 }
 
 fn mask(value: Personal, session: Personal, secret: Secret?) -> Text {
+  claim is_mask(result, value.contents(), session, secret)
+
   if secret is some(current) { value.pseudonym(session, current) } else { "withheld" }
 }
 
 fn log_field(name: LogLine, value: Plain) -> LogField {
+  claim result.name == name and is_unchanged(result.value, value)
+
   match value {
     :text(text) => LogField.text(name, text)
     :number(number) => LogField.number(name, number)
@@ -113,7 +158,11 @@ fn log_field(name: LogLine, value: Plain) -> LogField {
 }
 
 spec fn is_mask_of(written: LogValue, value: [u8], session: Personal, secret: Secret?) -> Bool {
-  written is :text(text) and match secret {
+  written is :text(text) and is_mask(text, value, session, secret)
+}
+
+spec fn is_mask(text: Str, value: [u8], session: Personal, secret: Secret?) -> Bool {
+  match secret {
     some(current) =>
       is_pseudonym(text) and is_pseudonym_of(text.bytes, value, session.contents(), current)
     none => text == "withheld"
@@ -139,3 +188,8 @@ spec fn is_unchanged(written: LogValue, plain: Plain) -> Bool {
     :number(given) => written is :number(number) and number == given
   }
 }
+
+// Only claims call this. It's ordinary code because a spec function can't make a LogLine.
+fn message_line(message: Literal) -> LogLine { "{message}" }
+
+spec fn is_own_name(name: Str) -> Bool { name == "at" or name == "period" or name == "session" }

@@ -99,8 +99,10 @@ pub fn log(level: Level, session: Personal, message: Literal, fields: [Field] = 
     Log.record.calls.size == 1 or Log.is_enabled(level: level) returned false
   }
 
-  claim before line.write(_, _, stamp, whose, written) {
+  claim before line.write(how, what, stamp, whose, written) {
     last Logger.stamp returned latest
+      and how == level
+      and what == message
       and identical(stamp, latest)
       and identical(whose, session)
       and identical(written, field.entries_of(fields))

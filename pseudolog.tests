@@ -73,8 +73,23 @@ test "a line from a forgotten period is written without pseudonyms" with Logger 
 }
 
 test "a field can't pass for one of the logger's own" with Logger = hourly() {
-  info(wrap("session-1"), "seen", [field.text("session", "web"), field.number("period", 3)])
-  expect latest_line().ends_with(` field_session="web" field_period=3`)
+  fields = [field.text("at", "noon"), field.text("session", "web"), field.number("period", 3)]
+  info(wrap("session-1"), "seen", fields)
+  expect latest_line().ends_with(` field_at="noon" field_session="web" field_period=3`)
+  with Log = logging.JsonLogger.new() { info(wrap("session-1"), "seen", fields) }
+  expect [`"at":`, `"period":`, `"session":`].all(name => latest_line().count(name) == 1)
+}
+
+test "other names are written as they're given, in order, even if they repeat"
+    with Logger = hourly() {
+  info(wrap("session-1"), "seen", [
+    field.number("At", 1),
+    field.number("attempt", 2),
+    field.group("at", [field.number("period", 3)]),
+    field.number("attempt", 4),
+  ])
+
+  expect latest_line().ends_with(`" At=1 attempt=2 at.period=3 attempt=4`)
 }
 
 test "a long text is written whole" with Logger = hourly() {
