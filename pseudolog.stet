@@ -120,22 +120,51 @@ pub fn log(level: Level, session: Personal, message: Literal, fields: [Field] = 
   if Log.is_enabled(level) { line.write(level, message, Logger.stamp(), session, entries) }
 }
 
+// These four each make one call of `log`, with all that they're given, and pass on its refusal.
 pub fn debug(session: Personal, message: Literal, fields: [Field] = []) fails Unwrapped
     uses Log, Logger {
+  claim log.calls.size == 1 and fails == (log failed _)
+  claim before log(level, whose, what, given) {
+    level == :debug and identical((whose, what, given), (session, message, fields))
+  }
+
+  claim never uses Log except [log]
+
   log(:debug, session, message, fields)
 }
 
 pub fn info(session: Personal, message: Literal, fields: [Field] = []) fails Unwrapped
     uses Log, Logger {
+  claim log.calls.size == 1 and fails == (log failed _)
+  claim before log(level, whose, what, given) {
+    level == :info and identical((whose, what, given), (session, message, fields))
+  }
+
+  claim never uses Log except [log]
+
   log(:info, session, message, fields)
 }
 
 pub fn warn(session: Personal, message: Literal, fields: [Field] = []) fails Unwrapped
     uses Log, Logger {
+  claim log.calls.size == 1 and fails == (log failed _)
+  claim before log(level, whose, what, given) {
+    level == :warn and identical((whose, what, given), (session, message, fields))
+  }
+
+  claim never uses Log except [log]
+
   log(:warn, session, message, fields)
 }
 
 pub fn error(session: Personal, message: Literal, fields: [Field] = []) fails Unwrapped
     uses Log, Logger {
+  claim log.calls.size == 1 and fails == (log failed _)
+  claim before log(level, whose, what, given) {
+    level == :error and identical((whose, what, given), (session, message, fields))
+  }
+
+  claim never uses Log except [log]
+
   log(:error, session, message, fields)
 }

@@ -173,6 +173,36 @@ test "a name that only resembles a declared one is accepted" with Logger = hourl
   expect Log.lines.size == 1
 }
 
+fn log_by_shortcut(level: Level, fields: [Field]) {
+  session = wrap("session-1")
+  match level {
+    :debug => debug(session, "seen", fields)
+    :info => info(session, "seen", fields)
+    :warn => warn(session, "seen", fields)
+    :error => error(session, "seen", fields)
+  }
+}
+
+test "each level's function writes the line that log does" with Logger = hourly() {
+  level = each(Level.all)
+  fields = [
+    field.number("cents", 1),
+    field.personal("email", wrap("a@b.c")),
+    field.text("plan", "team"),
+  ]
+  log_by_shortcut(level, fields)
+  log(level, wrap("session-1"), "seen", fields)
+  expect Log.lines.size == 2 and Log.lines[0] == Log.lines[1]
+  expect Log.lines[0].starts_with("{level.name}: seen ") and Log.lines[0].ends_with(` plan="team"`)
+}
+
+test "each level's function refuses an unwrapped field in any position" with Logger = hourly() {
+  var fields = List.filled(5, field.number("cents", 1))
+  fields.insert(each(0..=5), field.text("email", "a@b.c"))
+  expect log_by_shortcut(each(Level.all), fields) fails Unwrapped { name: "email" }
+  expect Log.lines.is_empty()
+}
+
 test "a field is refused even at a level that's turned off" with Logger = hourly() {
   with Log = logging.JsonLogger.new(min_level: :info) {
     expect debug(wrap("session-1"), "seen", [field.text("email", "a@b.c")]) fails Unwrapped { .. }
