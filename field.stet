@@ -10,27 +10,60 @@ import ./pseudolog { Personal }
 pub type Field { entries: List<Entry> }
 
 // A field that's written as a pseudonym.
-pub fn personal(name: Literal, take value: Personal) -> Field { single(name, :wrapped(value)) }
+pub fn personal(name: Literal, take value: Personal) -> Field {
+  claim result.is_single(name)
+    and result.entries[0].value is :wrapped(kept)
+    and identical(kept, old value)
 
-pub fn text(name: Literal, take value: Text) -> Field { single(name, :plain(:text(value))) }
+  single(name, :wrapped(value))
+}
 
-pub fn number(name: Literal, value: Int) -> Field { single(name, :plain(:number(value))) }
+pub fn text(name: Literal, take value: Text) -> Field {
+  claim result.is_single(name)
+    and result.entries[0].value is :plain(:text(kept))
+    and kept == old value
+
+  single(name, :plain(:text(value)))
+}
+
+pub fn number(name: Literal, value: Int) -> Field {
+  claim result.is_single(name)
+    and result.entries[0].value is :plain(:number(kept))
+    and kept == value
+
+  single(name, :plain(:number(value)))
+}
 
 // Nests fields under a name. They're written with dots, as in `shipping.address`.
 pub fn group(name: Literal, fields: [Field]) -> Field {
+  claim nests(result.entries, name, all_entries(fields))
+
   Field { entries: nest(name, "{name}", fields) }
 }
 
 // Nests a group for each item. They're written with positions, as in `recipients.0.email`.
 pub fn list(name: Literal, items: [List<Field>]) -> Field {
+  claim nests(result.entries, name, items.flat_map(fields => all_entries(fields)))
+
   var entries = List<Entry>()
-  for position, fields in items { entries.append(nest(name, "{name}.{position}", fields)) }
+  for position, fields in items {
+    invariant nests(entries, name, items[..position].flat_map(done => all_entries(done)))
+
+    entries.append(nest(name, "{name}.{position}", fields))
+  }
+
   Field { entries }
 }
 
-internal fn entries_of(fields: [Field]) -> List<Entry> { fields.flat_map(each => each.entries) }
+internal fn entries_of(fields: [Field]) -> List<Entry> {
+  claim identical(result, all_entries(fields))
+
+  fields.flat_map(each => each.entries)
+}
 
 fn nest(name: Str, prefix: LogLine, fields: [Field]) -> List<Entry> {
+  claim nests(result, name, all_entries(fields))
+
   entries_of(fields).map(entry => Entry {
     name: "{prefix}.{entry.name}",
     path: ".{name.lower_ascii()}{entry.path}",
@@ -40,4 +73,19 @@ fn nest(name: Str, prefix: LogLine, fields: [Field]) -> List<Entry> {
 
 fn single(name: Literal, take value: Value) -> Field {
   Field { entries: [Entry { name: "{name}", path: ".{name.lower_ascii()}.", value }] }
+}
+
+// Every entry of every field, in order.
+internal spec fn all_entries(fields: [Field]) -> [Entry] { fields.flat_map(each => each.entries) }
+
+spec fn Field.is_single(self, name: Str) -> Bool {
+  @entries.size == 1 and @entries[0].path.bytes == ['.'] + name.lower_ascii().bytes + ['.']
+}
+
+// Nesting keeps each value, in order, and puts `name` in front of its path.
+spec fn nests(outer: [Entry], name: Str, inner: [Entry]) -> Bool {
+  outer.size == inner.size and every at, entry in outer {
+    identical(entry.value, inner[at].value)
+      and entry.path.bytes == ['.'] + name.lower_ascii().bytes + inner[at].path.bytes
+  }
 }

@@ -93,7 +93,7 @@ internal fn State.forget_ended(edit self) -> Duration uses Clock {
 pub fn log(level: Level, session: Personal, message: Literal, fields: [Field] = []) fails Unwrapped
     uses Log, Logger {
   claim last Logger.declared_names returned declared
-    and succeeds == declared.accepts(field.entries_of(fields))
+    and succeeds == declared.accepts(field.all_entries(fields))
   claim if fails { Log.record never called }
   claim if succeeds {
     Log.record.calls.size == 1 or Log.is_enabled(level: level) returned false
@@ -105,7 +105,7 @@ pub fn log(level: Level, session: Personal, message: Literal, fields: [Field] = 
       and what == message
       and identical(stamp, latest)
       and identical(whose, session)
-      and identical(written, field.entries_of(fields))
+      and identical(written, field.all_entries(fields))
   }
 
   claim never uses Log except [Log.is_enabled, line.write]
