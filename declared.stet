@@ -8,6 +8,8 @@ internal type Declared { patterns: List<Text> }
 // Names are trimmed because they often come from a setting such as "email, address", and a stray
 // space would quietly leave one unprotected.
 internal fn Declared.new(names: [Str]) -> Declared {
+  claim result.is_for(names)
+
   Declared { patterns: names.map(name => ".{name.trim().lower_ascii()}.") }
 }
 
@@ -29,4 +31,16 @@ internal spec fn Declared.accepts(self, entries: [Entry]) -> Bool {
   every entry in entries {
     if @covers(entry) { entry.value is :wrapped(_) }
   }
+}
+
+// It covers what each of the names declares, however many there are, and nothing else.
+internal spec fn Declared.is_for(self, names: [Str]) -> Bool {
+  every entry: Entry {
+    @covers(entry) == any name in names { declares(name, entry.path) }
+  }
+}
+
+// The name is in the path, in lower case, with a dot on each side.
+internal spec fn declares(name: Str, path: Str) -> Bool {
+  path.bytes.contains(['.'] + name.trim().lower_ascii().bytes + ['.'])
 }

@@ -49,12 +49,17 @@ Unwrapped is Shown {
 pub fn new(rotation: Duration, personal_names: [Str]) -> State fails InvalidRotation {
   claim fails == (rotation <= 0s)
   claim if succeeds { result.keyring.rotation == rotation }
+  claim if succeeds { result.declared.is_for(personal_names) }
 
   length = Rotation.of(rotation) else fail InvalidRotation { rotation }
   State { keyring: Keyring.new(length), declared: Frozen.of(Declared.new(personal_names)) }
 }
 
-internal fn State.declared_names(self) -> Frozen<Declared> { @declared }
+internal fn State.declared_names(self) -> Frozen<Declared> {
+  claim identical(result, @declared)
+
+  @declared
+}
 
 // The clock is read under the lock. Otherwise another core could begin the next period between the
 // reading and the lookup, and this line would find its secret forgotten.

@@ -162,6 +162,15 @@ test "a declared field that arrives unwrapped is refused, and nothing is written
   expect Log.lines.is_empty()
 }
 
+test "each of a thousand declared names is refused" {
+  at = each(0, 1, 2, 3, 4, 500, 999)
+  var names = List.filled_by(999, n => "other{n}")
+  names.insert(at, "phone")
+  with Logger = new(1h, names.map(name => name[..])) {
+    expect info(wrap("session-1"), "seen", [field.text("phone", "555")]) fails Unwrapped { .. }
+  }
+}
+
 test "a name that only resembles a declared one is accepted" with Logger = hourly() {
   info(wrap("session-1"), "seen", [
     field.number("emails_sent", 2),
