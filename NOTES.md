@@ -28,6 +28,8 @@
 - Values are equal if their bytes are, so `Ann@example.com` and `ann@example.com` differ.
 - A declared name matches whole parts of a field's dotted name, at any depth, ignoring ASCII case and
   list positions. It covers all that's nested in that field, and may have dots, as in `buyer.name`.
+- A number between a declared name's dots stands for any position, so `to.0.name` covers `to.1.name`,
+  and `to.0` covers all of `to`. A number that's spelled out in a field's own name isn't a position.
 - An unwrapped declared field is refused even if its line's level is turned off.
 - A field called `at`, `period` or `session` is written with the prefix `field_`.
 - Fields are written whole and in the order given, even if two share a name. An empty group or list

@@ -171,6 +171,21 @@ test "each of a thousand declared names is refused" {
   }
 }
 
+test "a declared name that's copied from a line covers every position of its list"
+    with Logger = new(1h, ["to.0.name", "line.1", "7"]) {
+  (unwrapped, name) = each(
+    (field.list("to", [[field.text("name", "Ann")]]), "to.0.name"),
+    (field.list("to", [[], [field.text("name", "Ann")]]), "to.1.name"),
+    (field.text("to.0.name", "Ann"), "to.0.name"),
+    (field.list("line", [[field.text("street", "Elm Row")]]), "line.0.street"),
+    (field.text("7", "Ann"), "7"),
+  )
+
+  expect info(wrap("session-1"), "seen", [unwrapped]) fails Unwrapped { name }
+  info(wrap("session-1"), "seen", [field.list("to", [[field.text("plan", "team")]])])
+  expect Log.lines.size == 1
+}
+
 test "a name that only resembles a declared one is accepted" with Logger = hourly() {
   info(wrap("session-1"), "seen", [
     field.number("emails_sent", 2),
