@@ -77,7 +77,7 @@ pub fn Keyring.secret_for(edit self, now: Moment) -> Secret? uses Random {
     found.period * @rotation.micros() <= now.micros() < (found.period + 1) * @rotation.micros()
   }
 
-  claim every period, _ in @secrets { now.micros() < (period + 1) * @rotation.micros() }
+  claim @has_forgotten(now)
 
   // A period's first call draws its secret, and no other call does.
   claim if (old @drawn).has(current) {
@@ -104,3 +104,25 @@ pub fn Keyring.secret_for(edit self, now: Moment) -> Secret? uses Random {
   if @drawn.add(period) { @secrets[period] = Secret.draw(period) }
   @secrets.get(period)
 }
+
+// A period that had been drawn `earlier` still counts as drawn, and has the same secret or none.
+pub spec fn Keyring.follows(self, earlier: Keyring) -> Bool {
+  @rotation == earlier.rotation and every period in earlier.drawn {
+    @drawn.has(period)
+      and (not @secrets.has(period) or identical(@secrets.get(period), earlier.secrets.get(period)))
+  }
+}
+
+// It holds no secret of a period that has ended by `now`.
+pub spec fn Keyring.has_forgotten(self, now: Moment) -> Bool {
+  every period, _ in @secrets { now.micros() < (period + 1) * @rotation.micros() }
+}
+
+// It still holds each secret from `earlier` whose period hasn't ended by `now`.
+pub spec fn Keyring.has_kept(self, earlier: Keyring, now: Moment) -> Bool {
+  every period, held in earlier.secrets {
+    if period >= period_of(now, @rotation) { identical(@secrets.get(period), held) }
+  }
+}
+
+pub spec fn Secret.has_key(self, bytes: [u8]) -> Bool { @key[..] == bytes }

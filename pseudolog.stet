@@ -26,6 +26,10 @@ pub fn wrap(take value: Text) -> Personal {
 pub locked port Logger = State
 
 pub port type State { keyring: Keyring, declared: Frozen<Declared> }
+  // Whatever the logger is asked, its settings stay, and no period gets a second secret.
+  claim every method {
+    identical(@declared, old @declared) and @keyring.follows(old @keyring)
+  }
 
 pub data InvalidRotation { rotation: Duration }
 
@@ -48,7 +52,10 @@ Unwrapped is Shown {
 // `personal_names`, or is nested in one that does, has to be wrapped.
 pub fn new(rotation: Duration, personal_names: [Str]) -> State fails InvalidRotation {
   claim fails == (rotation <= 0s)
-  claim if succeeds { result.keyring.rotation == rotation }
+  claim if succeeds {
+    result.keyring.rotation == rotation and result.keyring.drawn.is_empty()
+  }
+
   claim if succeeds { result.declared.is_for(personal_names) }
 
   length = Rotation.of(rotation) else fail InvalidRotation { rotation }
@@ -75,6 +82,16 @@ internal fn State.stamp(edit self) -> Stamp uses Clock, Random {
   }
 
   claim every period, _ in @keyring.secrets { period >= result.period }
+  claim @keyring.has_kept(old @keyring, result.time)
+
+  // Only a line's own period is used up, and its first line draws its secret.
+  claim every period: Int {
+    @keyring.drawn.has(period) == (period == result.period or (old @keyring).drawn.has(period))
+  }
+
+  claim if not (old @keyring).drawn.has(result.period) {
+    result.secret is some(found) and last Random.bytes returned fresh and found.has_key(fresh)
+  }
 
   time = Clock.now()
   Stamp { time, period: period_of(time, @keyring.rotation), secret: @keyring.secret_for(time) }
@@ -89,6 +106,14 @@ pub fn forget_on_schedule() uses Logger, tasks {
 
 // Returns how long the current period has left.
 internal fn State.forget_ended(edit self) -> Duration uses Clock {
+  claim last Clock.now returned time
+    and @keyring.has_forgotten(time)
+    and @keyring.has_kept(old @keyring, time)
+  claim identical(@keyring.drawn, (old @keyring).drawn)
+  claim last Clock.now returned time
+    and time.micros() + result.micros()
+      == (period_of(time, @keyring.rotation) + 1) * @keyring.rotation.micros()
+
   now = Clock.now()
   @keyring.forget_ended(now)
   @keyring.rotation - now.micros().floor_mod(@keyring.rotation.micros()) * 1us

@@ -309,6 +309,30 @@ test "a secret is forgotten as its period ends, even if nothing more is logged"
   }, forget_on_schedule)
 }
 
+test "forgetting goes on period after period, and never takes a secret early"
+    with Clock = FakeClock.new(), Logger = new(2500ms, []) {
+  tasks.cancel_when(() => {
+    _ = tasks.sleep(100ms)
+    for _ in 0..20 {
+      first = logged_pseudonym("session-1", "ann@example.com")
+      _ = tasks.sleep(2399ms)
+      expect first.starts_with("p_") and logged_pseudonym("session-1", "ann@example.com") == first
+      _ = tasks.sleep(2ms)
+      expect Logger.keyring.secrets.is_empty()
+      _ = tasks.sleep(99ms)
+    }
+  }, forget_on_schedule)
+}
+
+test "a secret that was forgotten on schedule isn't replaced when the clock goes back"
+    with Logger = hourly() {
+  _ = logged_pseudonym("session-1", "ann@example.com")
+  Clock.ms += hour_ms
+  _ = Logger.forget_ended()
+  Clock.ms -= 1
+  expect logged_pseudonym("session-1", "ann@example.com") == "withheld"
+}
+
 test "a secret is forgotten within a second if the clock is set past its period"
     with Logger = hourly() {
   tasks.cancel_when(() => {
