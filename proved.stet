@@ -1,5 +1,7 @@
 // Laws about several calls. This file is only here for its proofs, and users can't import it.
 
+import ./declared { Declared }
+import ./field { Field, all_entries }
 import ./keyring { Keyring, Secret, period_of }
 
 pub data Call { time: Moment, is_line: Bool }
@@ -36,4 +38,51 @@ pub fn secrets_of_two_lines(
   }
 
   (first_secret, ring.secret_for(second))
+}
+
+// A plain value under a name that was declared is never accepted, in whatever case it's spelled.
+pub proof fn declared_text_is_refused(
+  names: [Str],
+  declared: Declared,
+  name: Literal,
+  value: Text,
+) {
+  require declared.is_for(names)
+  require any given in names { given.trim().lower_ascii() == name.lower_ascii() }
+
+  claim not declared.accepts(all_entries([field.text(name, value)]))
+}
+
+// Putting a refused field in a group doesn't get it past the logger.
+pub proof fn a_group_hides_nothing(
+  names: [Str],
+  declared: Declared,
+  name: Literal,
+  fields: [Field],
+) {
+  require declared.is_for(names) and not declared.accepts(all_entries(fields))
+
+  claim not declared.accepts(all_entries([field.group(name, fields)]))
+}
+
+// Nor does putting it in any item of a list.
+pub proof fn a_list_hides_nothing(
+  names: [Str],
+  declared: Declared,
+  name: Literal,
+  items: [List<Field>],
+  at: Int,
+) {
+  require declared.is_for(names)
+    and 0 <= at < items.size
+    and not declared.accepts(all_entries(items[at]))
+
+  claim not declared.accepts(all_entries([field.list(name, items)]))
+}
+
+// Nor does putting other fields around it.
+pub proof fn neighbors_hide_nothing(declared: Declared, fields: [Field], at: Int) {
+  require 0 <= at < fields.size and not declared.accepts(all_entries([fields[at]]))
+
+  claim not declared.accepts(all_entries(fields))
 }
