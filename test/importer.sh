@@ -56,6 +56,15 @@ run 'pseudolog.info(session, "sent", [field.list("to", List.filled_by(3000, n =>
 test "$(grep -o '="p_' lines.log | wc -l)" -eq 4501
 test "$(grep -o '="ok"' lines.log | wc -l)" -eq 1500
 
+# A 10 MB text is written whole, unless a wrapped value is at its far end.
+run 'long = "x".repeat(10_000_000)
+    pseudolog.info(session, "sent", [
+      field.text("clean", long),
+      field.text("repeat", "{long}ann@example.com"),
+      field.personal("email", email),
+    ])'
+test "$(tr -cd x < lines.log | wc -c)" -eq 10000000
+
 # Nothing outside the package can read a wrapped value or a secret.
 refuse interpolation-type 'Log.line("{email}")'
 refuse not-comparable 'Log.line("{email == session}")'
@@ -63,6 +72,12 @@ refuse private-field 'Log.line("{reveal email.hidden.size}")'
 refuse not-public 'Log.line("{email.bytes()}")'
 refuse not-public 'Log.line("{email.occurs_in("ann@example.com")}")'
 refuse not-public '_ = pseudolog.Logger.stamp()'
+refuse private-field 'Log.line("{pseudolog.new(1h, []).keyring.secrets.size}")'
+refuse not-listed 'Log.line("{field.entries_of([field.personal("to", email)]).size}")'
+
+# Nor can it guess one by putting it in a set, or by comparing what holds it.
+refuse unmet-trait 'Log.line("{Set.of([email, session]).size}")'
+refuse not-comparable 'Log.line("{field.personal("to", email) == field.personal("to", session)}")'
 
 # Data can't get into a message or a field's name.
 refuse type-mismatch 'pseudolog.info(session, "sent to {Env.args().size}")'
