@@ -46,12 +46,7 @@ pub fn list(name: Literal, items: [List<Field>]) -> Field {
   claim nests(result.entries, name, items.flat_map(fields => all_entries(fields)))
 
   var entries = List<Entry>()
-  for position, fields in items {
-    invariant nests(entries, name, items[..position].flat_map(done => all_entries(done)))
-
-    entries.append(nest(name, "{name}.{position}", fields))
-  }
-
+  for position, fields in items { entries.append(nest(name, "{name}.{position}", fields)) }
   Field { entries }
 }
 

@@ -93,8 +93,6 @@ internal fn write(
       fields[3 + done].name == names[done] and is_unchanged(fields[3 + done].value, values[done])
     }
 
-    invariant every done in 3..fields.size { not is_own_name(fields[done].name) }
-
     fields.push(log_field(names[at], value))
   }
 

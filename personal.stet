@@ -99,17 +99,9 @@ pub proof fn spelling_loses_nothing(text: Str, hash: u64, other: u64) {
 
   claim hash == other
 
-  prove every a in 0..16 {
-    every b in 0..16 {
-      if letters[a] == letters[b] { a == b }
-    }
-  }
-
   prove every digit in 0..16 {
     ((hash >> (4 * digit)) & 15) == ((other >> (4 * digit)) & 15)
   }
-
-  prove hash == other by bits
 }
 
 // A pseudonym depends on nothing but the value's text, the session's text and the secret.
