@@ -31,7 +31,8 @@
 - A number between a declared name's dots stands for any position, so `to.0.name` covers `to.1.name`,
   and `to.0` covers all of `to`. A number that's spelled out in a field's own name isn't a position.
 - An unwrapped declared field is refused even if its line's level is turned off.
-- A field called `at`, `period` or `session` is written with the prefix `field_`.
+- A field called `at`, `period` or `session` is written with the prefix `field_`. Names aren't
+  quoted in a plain line, so there one with a space, such as `seen at`, can read as two.
 - Fields are written whole and in the order given, even if two share a name. An empty group or list
   writes nothing.
 - An empty wrapped value gets a pseudonym, and doesn't count as being contained in other values.
