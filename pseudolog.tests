@@ -186,6 +186,28 @@ test "a declared name that's copied from a line covers every position of its lis
   expect Log.lines.size == 1
 }
 
+test "a name is refused when it's declared just as a line writes it" {
+  (unwrapped, name) = each(
+    (field.list("orders", [[field.text("line.1.street", "Elm Row")]]), "orders.0.line.1.street"),
+    (field.list("line.1", [[field.text("street", "Elm Row")]]), "line.1.0.street"),
+    (field.text("email ", "ann@example.com"), "email "),
+  )
+
+  with Logger = new(1h, [name]) {
+    expect info(wrap("session-1"), "seen", [unwrapped]) fails Unwrapped { name }
+  }
+}
+
+test "a declared position covers the others, even if they're spelled out in a name"
+    with Logger = new(1h, ["to.0.name"]) {
+  unwrapped = each(
+    field.text("to.1.name", "Ann"),
+    field.group("to", [field.group("1", [field.text("name", "Ann")])]),
+  )
+
+  expect info(wrap("session-1"), "seen", [unwrapped]) fails Unwrapped { name: "to.1.name" }
+}
+
 test "a name that only resembles a declared one is accepted" with Logger = hourly() {
   info(wrap("session-1"), "seen", [
     field.number("emails_sent", 2),
