@@ -40,7 +40,8 @@ pub fn secrets_of_two_lines(
   (first_secret, ring.secret_for(second))
 }
 
-// A plain value under a name that was declared is never accepted, in whatever case it's spelled.
+// A plain value under a name that was declared is never accepted, in whatever case it's spelled,
+// and whatever spaces are around it in either place.
 pub proof fn declared_text_is_refused(
   names: [Str],
   declared: Declared,
@@ -48,7 +49,7 @@ pub proof fn declared_text_is_refused(
   value: Text,
 ) {
   require declared.is_for(names)
-  require any given in names { given.trim().lower_ascii() == name.lower_ascii() }
+  require any given in names { given.trim().lower_ascii() == name.trim().lower_ascii() }
 
   claim not declared.accepts(all_entries([field.text(name, value)]))
 }

@@ -13,6 +13,11 @@ table Word   | spelling: Literal | parts: List<Text> {
   shouted    | "EMAIL"           | ["email"]
   user       | "User"            | ["user"]
   user_email | "user.Email"      | ["user", "email"]
+  spaced     | " email "         | ["email"]
+  loose      | "user . mail."    | ["user", "mail", ""]
+  numbered   | "user.2.mail"     | ["user", "2", "mail"]
+  one        | "1"               | ["1"]
+  two        | "2"               | ["2"]
 }
 
 type Layer = group(Word) | list(Word)
@@ -41,7 +46,8 @@ fn to_field(leaf: Leaf) -> Field {
   made
 }
 
-fn is_declared(leaf: Leaf, name: Name) -> Bool {
+// The parts of a leaf's name, apart from its lists' positions.
+fn parts_of(leaf: Leaf) -> List<Text> {
   var parts = copy leaf.word.parts
   for layer in leaf.layers {
     match layer {
@@ -49,12 +55,23 @@ fn is_declared(leaf: Leaf, name: Name) -> Bool {
     }
   }
 
-  wanted = name.flat_map(word => word.parts)
+  parts
+}
+
+fn is_word(part: Str) -> Bool { part is not "" | "1" | "2" }
+
+fn has_in_a_row(parts: [Text], wanted: [Text]) -> Bool {
   for start in 0..parts.size {
-    if parts[start..].first_items(wanted.size) == wanted[..] { return true }
+    if parts[start..].first_items(wanted.size) == wanted { return true }
   }
 
   false
+}
+
+fn is_declared(leaf: Leaf, name: Name) -> Bool {
+  wanted = name.flat_map(word => word.parts)
+  if not wanted.any(is_word) { return has_in_a_row(parts_of(leaf), wanted) }
+  has_in_a_row(parts_of(leaf).filter(is_word), wanted.filter(is_word))
 }
 
 test "a line is refused just when a declared field is unwrapped" (names: Names, leaves: Leaves) {
@@ -70,5 +87,17 @@ test "a line is refused just when a declared field is unwrapped" (names: Names, 
       expect Log.lines[0].count(`="p_`) == 1 + leaves.count(leaf => leaf.is_wrapped)
       expect Log.lines[0].count(`="unwrapped"`) == leaves.count(leaf => not leaf.is_wrapped)
     }
+  }
+}
+
+// A name that has no word can't tell a list's position from its other numbers, as NOTES.md says.
+test "declaring the name that a value was written under stops it being written" (leaf: Leaf) {
+  if not parts_of(leaf).any(is_word) { return }
+  fields = [to_field(Leaf { ..leaf, is_wrapped: false })]
+  with Logger = pseudolog.new(1h, []) { pseudolog.info(wrap("session-1"), "seen", fields) }
+  after_session = Log.lines[0].cut_text(`session="`).1?.cut_text(`" `).1
+  name = after_session?.strip_suffix(`="unwrapped"`) else panic("the line has no such field")
+  with Logger = pseudolog.new(1h, [name]) {
+    expect pseudolog.info(wrap("session-1"), "seen", fields) fails Unwrapped { name }
   }
 }
