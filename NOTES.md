@@ -28,8 +28,9 @@
 - Values are equal if their bytes are, so `Ann@example.com` and `ann@example.com` differ.
 - A declared name matches whole parts of a field's dotted name, at any depth, ignoring ASCII case and
   list positions. It covers all that's nested in that field, and may have dots, as in `buyer.name`.
-- A number between a declared name's dots stands for any position, so `to.0.name` covers `to.1.name`,
-  and `to.0` covers all of `to`. A number that's spelled out in a field's own name isn't a position.
+- Parts that are numbers or blank, and spaces around a part, are ignored in both names. So `to.0.name`
+  covers `to.1.name`, and `to.0` covers all of `to`. A declared name that's only numbers matches
+  those numbers where a field's name spells them out, and not a list's positions.
 - An unwrapped declared field is refused even if its line's level is turned off.
 - A field called `at`, `period` or `session` is written with the prefix `field_`. Names aren't
   quoted in a plain line, so there one with a space, such as `seen at`, can read as two.

@@ -4,6 +4,7 @@
 pub module
 
 import ./line { Entry, Value }
+import ./name_path { NamePath }
 import ./pseudolog { Personal }
 
 // A Field can hold several entries, so that one can be nested in another.
@@ -61,26 +62,25 @@ fn nest(name: Str, prefix: LogLine, fields: [Field]) -> List<Entry> {
 
   entries_of(fields).map(entry => Entry {
     name: "{prefix}.{entry.name}",
-    path: ".{name.lower_ascii()}{entry.path}",
+    path: entry.path.inside(name),
     value: entry.value,
   })
 }
 
 fn single(name: Literal, take value: Value) -> Field {
-  Field { entries: [Entry { name: "{name}", path: ".{name.lower_ascii()}.", value }] }
+  Field { entries: [Entry { name: "{name}", path: NamePath.of(name), value }] }
 }
 
 // Every entry of every field, in order.
 internal spec fn all_entries(fields: [Field]) -> [Entry] { fields.flat_map(each => each.entries) }
 
 spec fn Field.is_single(self, name: Str) -> Bool {
-  @entries.size == 1 and @entries[0].path.bytes == ['.'] + name.lower_ascii().bytes + ['.']
+  @entries.size == 1 and @entries[0].path.is_of(name)
 }
 
 // Nesting keeps each value, in order, and puts `name` in front of its path.
 spec fn nests(outer: [Entry], name: Str, inner: [Entry]) -> Bool {
   outer.size == inner.size and every at, entry in outer {
-    identical(entry.value, inner[at].value)
-      and entry.path.bytes == ['.'] + name.lower_ascii().bytes + inner[at].path.bytes
+    identical(entry.value, inner[at].value) and entry.path.is_nesting(name, inner[at].path)
   }
 }

@@ -2,15 +2,15 @@
 
 import system { LogField, LogLevel, LogRecord, LogValue }
 import ./keyring { Secret }
+import ./name_path { NamePath }
 import ./personal { Personal, is_pseudonym, is_pseudonym_of }
 
 internal type Plain = text(Text) | number(Int)
 internal type Value = wrapped(Personal) | plain(Plain)
 
 // `name` is what's written, such as `Copies.0.to`. `path` is what's matched against the names that
-// are declared personal. It's in lower case, has no positions and ends in dots, as in
-// `.copies.to.`.
-internal data Entry { name: LogLine, path: Text, value: Value }
+// are declared personal.
+internal data Entry { name: LogLine, path: NamePath, value: Value }
 
 // When a line was logged. There's no secret if the clock has gone back to a forgotten period.
 internal data Stamp { time: Moment, period: Int, secret: Secret? }
