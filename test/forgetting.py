@@ -2,6 +2,7 @@
 """Looks in a running program's memory for the secrets of periods that have ended."""
 
 import os
+import random
 import subprocess
 import sys
 import tempfile
@@ -10,7 +11,7 @@ ROTATION = 10  # seconds, as in probe/main.stet
 
 
 def memory_of(pid):
-    """Returns each part of the process's writable memory that it has touched."""
+    """Returns each part of the process's writable memory that it has touched, less its long gaps."""
     parts = []
     with open(f"/proc/{pid}/smaps") as maps, open(f"/proc/{pid}/mem", "rb", 0) as memory:
         for words in map(str.split, maps):
@@ -19,12 +20,24 @@ def memory_of(pid):
                 is_writable = words[1].startswith("rw")
             elif words[0] == "Rss:" and words[1] != "0" and is_writable:
                 memory.seek(start)
-                parts.append(memory.read(end - start))
+                parts.append(memory.read(end - start).replace(bytes(4096), bytes(8)))
     return parts
 
 
+def traces_of(key):
+    """Returns each half of a key, as it is and as SipHash's first state holds it."""
+    halves = [key[:8], key[8:]]
+    starts = [b"somepseu", b"dorandom", b"lygenera", b"tedbytes"]
+    mixed = [zip(half, reversed(start)) for half, start in zip(halves * 2, starts)]
+    return halves + [bytes(a ^ b for a, b in pairs) for pairs in mixed]
+
+
+def is_in(memory, key):
+    return any(trace in part for trace in traces_of(key) for part in memory)
+
+
 def check(program, steps):
-    """After each step, memory must have the secrets of the periods that haven't ended, and no other."""
+    """After each step, memory has to hold just the secrets whose periods haven't ended."""
     pipe, nowhere = subprocess.PIPE, subprocess.DEVNULL
     command = [program] + [str(seconds) for _, seconds in steps]
     with subprocess.Popen(command, stdin=pipe, stdout=pipe, stderr=nowhere, text=True) as probe:
@@ -39,9 +52,9 @@ def check(program, steps):
             live = {each for each in live if each >= period}
 
             memory = memory_of(probe.pid)
-            found = {each for each, key in secrets.items() if any(key in part for part in memory)}
+            found = {each for each, key in secrets.items() if is_in(memory, key)}
             if found != live:
-                sys.exit(f"after {steps[:at + 1]}, memory has periods {found}, not {live or 'none'}")
+                sys.exit(f"after {steps[:at + 1]}: found {sorted(found)}, not {sorted(live)}")
         assert secrets, "the probe drew no secret"
 
 
@@ -54,3 +67,12 @@ with tempfile.TemporaryDirectory() as work:
     program = f"{work}/probe"
     subprocess.run(["stet", "build", "test/probe/main.stet", "-o", program], check=True)
     check(program, [("log", 0), ("sweep", 9), ("sweep", 10)])
+
+    # Setting the clock back makes the logger hold many secrets, which then end a few at a time.
+    backward = [("log", seconds) for seconds in range(200, 0, -10)]
+    check(program, backward + [("log", 55), ("sweep", 150), ("log", 300)])
+
+    for seed in range(5):
+        draw = random.Random(seed)
+        steps = [(draw.choice(["log", "sweep"]), draw.randrange(120)) for _ in range(12)]
+        check(program, [("log", 60)] + steps + [("sweep", 120)])
