@@ -14,27 +14,29 @@ pub fn period_of(time: Moment, rotation: Rotation) -> Int {
   time.micros().floor_div(rotation.micros())
 }
 
-pub type Secret { pub readonly period: Int, key: [u8; 16] }
+// The key has its own allocation, which copies of the Secret share. So forgetting it frees it, and
+// `must wipe memory` zeroes it. A Map would keep the bytes of an entry that's been removed.
+pub type Secret { pub readonly period: Int, key: Frozen<[u8; 16]> }
 
 fn Secret.draw(period: Int) -> Secret uses Random {
   claim result.period == period
-  claim last Random.bytes returned drawn and result.key[..] == drawn[..]
+  claim last Random.bytes returned drawn and result.key.value[..] == drawn[..]
 
   bytes = Random.bytes(16)
   var key: [u8; 16] = [0; 16]
   for i in 0..16 { key[i] = bytes[i] }
-  Secret { period, key }
+  Secret { period, key: Frozen.of(key) }
 }
 
 pub fn Secret.hash(self, bytes: [u8]) -> u64 {
   claim result == @siphash_2_4(bytes)
 
-  siphash.siphash(@key, bytes)
+  siphash.siphash(@key.value, bytes)
 }
 
 // SipHash-2-4 as its paper defines it, under all 16 bytes of the key.
 pub spec fn Secret.siphash_2_4(self, bytes: [u8]) -> u64 {
-  siphash.siphash_spec(@key[..], bytes, 2, 4)
+  siphash.siphash_spec(@key.value[..], bytes, 2, 4)
 }
 
 // There's normally one secret at most. But if the clock goes back, a later period hasn't ended, so
@@ -83,7 +85,7 @@ pub fn Keyring.secret_for(edit self, now: Moment) -> Secret? uses Random {
   claim if (old @drawn).has(current) {
     identical(result, (old @secrets).get(current)) and Random.bytes never called
   } else {
-    result is some(found) and last Random.bytes returned fresh and found.key[..] == fresh[..]
+    result is some(found) and last Random.bytes returned fresh and found.key.value[..] == fresh[..]
   }
 
   claim @rotation == old @rotation and identical(result, @secrets.get(current))
@@ -125,4 +127,4 @@ pub spec fn Keyring.has_kept(self, earlier: Keyring, now: Moment) -> Bool {
   }
 }
 
-pub spec fn Secret.has_key(self, bytes: [u8]) -> Bool { @key[..] == bytes }
+pub spec fn Secret.has_key(self, bytes: [u8]) -> Bool { @key.value[..] == bytes }

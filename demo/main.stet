@@ -1,6 +1,8 @@
 // A shop that logs two customers' orders, and then one more after the pseudonyms have rotated.
 // ROTATION sets the rotation length, which is one second here so that there's little to wait for.
 
+must wipe memory
+
 import logging
 import pseudolog { Personal }
 import settings

@@ -7,21 +7,26 @@ import subprocess
 import sys
 import tempfile
 
-ROTATION = 10  # seconds, as in probe/main.stet
+ROTATION = 10  # seconds, as in tests/probe.stet
 
 
 def memory_of(pid):
-    """Returns each part of the process's writable memory that it has touched, less its long gaps."""
-    parts = []
-    with open(f"/proc/{pid}/smaps") as maps, open(f"/proc/{pid}/mem", "rb", 0) as memory:
-        for words in map(str.split, maps):
-            if not words[0].endswith(":"):
-                start, end = (int(address, 16) for address in words[0].split("-"))
-                is_writable = words[1].startswith("rw")
-            elif words[0] == "Rss:" and words[1] != "0" and is_writable:
-                memory.seek(start)
-                parts.append(memory.read(end - start).replace(bytes(4096), bytes(8)))
-    return parts
+    """Returns the writable pages that the process has touched. It reserves far more than that."""
+    pages, size = [], os.sysconf("SC_PAGE_SIZE")
+    with (
+        open(f"/proc/{pid}/maps") as maps,
+        open(f"/proc/{pid}/pagemap", "rb", 0) as pagemap,
+        open(f"/proc/{pid}/mem", "rb", 0) as memory,
+    ):
+        for addresses, rights, *_ in map(str.split, maps):
+            if not rights.startswith("rw"):
+                continue
+            first, end = (int(address, 16) // size for address in addresses.split("-"))
+            entries = os.pread(pagemap.fileno(), 8 * (end - first), 8 * first)
+            for page, entry in enumerate(memoryview(entries).cast("Q"), first):
+                if entry >> 62:  # It's in memory or in swap.
+                    pages.append(os.pread(memory.fileno(), size, page * size))
+    return b"".join(pages)
 
 
 def traces_of(key):
@@ -33,7 +38,7 @@ def traces_of(key):
 
 
 def is_in(memory, key):
-    return any(trace in part for trace in traces_of(key) for part in memory)
+    return any(trace in memory for trace in traces_of(key))
 
 
 def check(program, steps):
@@ -58,14 +63,14 @@ def check(program, steps):
         assert secrets, "the probe drew no secret"
 
 
-if not os.path.exists("/proc/self/mem"):
+if not os.path.exists("/proc/self/pagemap"):
     with open(os.environ["SKIP_FILE"], "w") as reason:
         reason.write("it reads a process's memory through Linux's /proc")
     sys.exit()
 
 with tempfile.TemporaryDirectory() as work:
     program = f"{work}/probe"
-    subprocess.run(["stet", "build", "test/probe/main.stet", "-o", program], check=True)
+    subprocess.run(["stet", "build", "tests/probe.stet", "-o", program], check=True)
     check(program, [("log", 0), ("sweep", 9), ("sweep", 10)])
 
     # Setting the clock back makes the logger hold many secrets, which then end a few at a time.
