@@ -32,9 +32,10 @@ STET
   stet build src/main.stet --dev -o program > build.log 2>&1
 }
 
+# Each program takes about a second at most, and gets 15 s of CPU time.
 run() {
   build "$1" || { cat build.log; exit 1; }
-  ./program 2> lines.log
+  (ulimit -t 15; ./program 2> lines.log) || { echo "failed or too slow: $1"; exit 1; }
   if grep -q -e '@example.com' -e 6f1c0a9e52d7 lines.log; then echo "leaked by: $1"; exit 1; fi
 }
 
@@ -55,6 +56,10 @@ run 'pseudolog.info(session, "sent", [field.list("to", List.filled_by(3000, n =>
     ]))])'
 test "$(grep -o '="p_' lines.log | wc -l)" -eq 4501
 test "$(grep -o '="ok"' lines.log | wc -l)" -eq 1500
+
+# Ordinary values don't slow each other down.
+run 'pseudolog.info(session, "sent", List.filled_by(300_000, n => field.number("n", n)))'
+test "$(grep -o ' n=' lines.log | wc -l)" -eq 300000
 
 # A 10 MB text is written whole, unless a wrapped value is at its far end.
 run 'long = "x".repeat(10_000_000)
