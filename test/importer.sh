@@ -61,6 +61,17 @@ test "$(grep -o '="ok"' lines.log | wc -l)" -eq 1500
 run 'pseudolog.info(session, "sent", List.filled_by(300_000, n => field.number("n", n)))'
 test "$(grep -o ' n=' lines.log | wc -l)" -eq 300000
 
+# Whatever kind of field a line has many of, flat or nested, and with a few of the other kinds at
+# either end, its time is in proportion to its size.
+for many in 'field.number("n", n)' 'field.text("n", "item {n}")' \
+    'field.text("n", "{n} ann@example.com")' 'field.personal("n", pseudolog.wrap("user {n}"))'; do
+  run 'few = [field.personal("email", email), field.text("plan", "team")]
+    many = List.filled_by(200_000, n => '"$many"')
+    pseudolog.info(session, "sent", many + few)
+    pseudolog.info(session, "sent", few + [field.list("to", many.map(one => [one]))])'
+  test "$(grep -o '[ .]n=' lines.log | wc -l)" -eq 400000
+done
+
 # A 10 MB text is written whole, unless a wrapped value is at its far end.
 run 'long = "x".repeat(10_000_000)
     pseudolog.info(session, "sent", [
