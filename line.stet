@@ -79,7 +79,8 @@ internal fn write(
   // A session can outlast a period, so its real id would link its pseudonyms across periods.
   masked_session = mask(session, session, stamp.secret)
   names = entries.map(entry => written_name(entry.name))
-  values = entries.map(entry => written_value(entry.value, session, entries, stamp.secret))
+  hidden = wrapped_values(entries)
+  values = entries.map(entry => written_value(entry.value, session, hidden, stamp.secret))
   var fields: List<LogField> = [
     LogField.text("at", time),
     LogField.number("period", stamp.period),
@@ -108,14 +109,20 @@ fn written_name(name: LogLine) -> LogLine {
   if own_names.has(name.unquoted()) { "field_{name}" } else { name }
 }
 
+// These are gathered once for a line, since each of its ordinary values is searched for them.
+fn wrapped_values(entries: [Entry]) -> List<Personal> {
+  entries.filter_map(entry => if entry.value is :wrapped(value) { some(value) } else { none })
+}
+
 // An ordinary value that repeats a wrapped one, as an error message might, is replaced whole.
 // Replacing just the match would let a reader work it out from the text around it, and refusing the
 // line would let a customer stay out of the log by choosing a one-letter name.
-fn written_value(value: Value, session: Personal, entries: [Entry], secret: Secret?) -> Plain {
+fn written_value(value: Value, session: Personal, hidden: [Personal], secret: Secret?) -> Plain {
   claim match value {
     :wrapped(wrapped) =>
       result is :text(text) and is_mask(text, wrapped.contents(), session, secret)
-    :plain(plain) => if repeats_wrapped(plain.as_read(), session, entries) {
+    :plain(plain) => if session.is_found_in(plain.as_read())
+        or any each in hidden { each.is_found_in(plain.as_read()) } {
       result is :text(text) and is_mask(text, plain.as_read(), session, secret)
     } else {
       result == plain
@@ -126,8 +133,7 @@ fn written_value(value: Value, session: Personal, entries: [Entry], secret: Secr
     :wrapped(wrapped) => :text(mask(wrapped, session, secret))
     :plain(plain) => {
       text = plain.to_text()
-      is_repeat = session.occurs_in(text)
-        or entries.any(entry => entry.value is :wrapped(wrapped) and wrapped.occurs_in(text))
+      is_repeat = session.occurs_in(text) or hidden.any(wrapped => wrapped.occurs_in(text))
       if is_repeat { :text(mask(Personal.wrap(text), session, secret)) } else { plain }
     }
   }
