@@ -26,6 +26,7 @@ internal fn write(
   entries: [Entry],
 ) uses Log {
   claim Log.record.calls.size == 1
+  claim never uses Log except [Log.record]
   claim before Log.record(record) {
     record.level == level and record.message == message_line(message)
   }

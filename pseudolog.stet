@@ -11,6 +11,9 @@ import ./keyring { Keyring, Rotation, period_of }
 import ./line { Stamp }
 import ./personal
 
+// Every line goes through `log`, so a function that's added later can't skip its refusal.
+claim never uses line.write except [log]
+
 pub type Personal = personal.Personal
 pub type Field = field.Field
 pub type Level = system.LogLevel
