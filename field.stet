@@ -3,7 +3,7 @@
 
 pub module
 
-import ./line { Entry, Value }
+import ./line { Entry, Value, as_line }
 import ./name_path { NamePath }
 import ./pseudolog { Personal }
 
@@ -38,6 +38,7 @@ pub fn number(name: Literal, value: Int) -> Field {
 // Nests fields under a name. They're written with dots, as in `shipping.address`.
 pub fn group(name: Literal, fields: [Field]) -> Field {
   claim nests(result.entries, name, all_entries(fields))
+  claim prefixes(result.entries, as_line(name), all_entries(fields))
 
   Field { entries: nest(name, "{name}", fields) }
 }
@@ -45,9 +46,16 @@ pub fn group(name: Literal, fields: [Field]) -> Field {
 // Nests a group for each item. They're written with positions, as in `recipients.0.email`.
 pub fn list(name: Literal, items: [List<Field>]) -> Field {
   claim nests(result.entries, name, items.flat_map(fields => all_entries(fields)))
+  claim every entry in result.entries {
+    any position, fields in items {
+      any inner in all_entries(fields) {
+        entry.name == dotted(numbered(name, position), inner.name)
+      }
+    }
+  }
 
   var entries = List<Entry>()
-  for position, fields in items { entries.append(nest(name, "{name}.{position}", fields)) }
+  for position, fields in items { entries.append(nest(name, numbered(name, position), fields)) }
   Field { entries }
 }
 
@@ -58,14 +66,17 @@ internal fn entries_of(fields: [Field]) -> List<Entry> {
 }
 
 fn nest(name: Str, prefix: LogLine, fields: [Field]) -> List<Entry> {
-  claim nests(result, name, all_entries(fields))
+  claim nests(result, name, all_entries(fields)) and prefixes(result, prefix, all_entries(fields))
 
   entries_of(fields).map(entry => Entry {
-    name: "{prefix}.{entry.name}",
+    name: dotted(prefix, entry.name),
     path: entry.path.inside(name),
     value: entry.value,
   })
 }
+
+fn dotted(outer: LogLine, inner: LogLine) -> LogLine { "{outer}.{inner}" }
+fn numbered(name: Literal, position: Int) -> LogLine { "{name}.{position}" }
 
 fn single(name: Literal, take value: Value) -> Field {
   Field { entries: [Entry { name: "{name}", path: NamePath.of(name), value }] }
@@ -74,8 +85,8 @@ fn single(name: Literal, take value: Value) -> Field {
 // Every entry of every field, in order.
 internal spec fn all_entries(fields: [Field]) -> [Entry] { fields.flat_map(each => each.entries) }
 
-spec fn Field.is_single(self, name: Str) -> Bool {
-  @entries.size == 1 and @entries[0].path.is_of(name)
+spec fn Field.is_single(self, name: Literal) -> Bool {
+  @entries.size == 1 and @entries[0].name == as_line(name) and @entries[0].path.is_of(name)
 }
 
 // Nesting keeps each value, in order, and puts `name` in front of its path.
@@ -83,4 +94,10 @@ spec fn nests(outer: [Entry], name: Str, inner: [Entry]) -> Bool {
   outer.size == inner.size and every at, entry in outer {
     identical(entry.value, inner[at].value) and entry.path.is_nesting(name, inner[at].path)
   }
+}
+
+// Each name is made of `prefix` and the name that it had, so no value can get into one.
+spec fn prefixes(outer: [Entry], prefix: LogLine, inner: [Entry]) -> Bool {
+  outer.size == inner.size
+    and every at, entry in outer { entry.name == dotted(prefix, inner[at].name) }
 }

@@ -27,9 +27,7 @@ internal fn write(
 ) uses Log {
   claim Log.record.calls.size == 1
   claim never uses Log except [Log.record]
-  claim before Log.record(record) {
-    record.level == level and record.message == message_line(message)
-  }
+  claim before Log.record(record) { record.level == level and record.message == as_line(message) }
 
   // A line begins with its time, its period and its session, and no other field has their names.
   claim before Log.record(record) {
@@ -195,6 +193,6 @@ spec fn is_unchanged(written: LogValue, plain: Plain) -> Bool {
 }
 
 // Only claims call this. It's ordinary code because a spec function can't make a LogLine.
-fn message_line(message: Literal) -> LogLine { "{message}" }
+internal fn as_line(text: Literal) -> LogLine { "{text}" }
 
 spec fn is_own_name(name: Str) -> Bool { name == "at" or name == "period" or name == "session" }

@@ -128,6 +128,12 @@ pub fn log(level: Level, session: Personal, message: Literal, fields: [Field] = 
   claim last Logger.declared_names returned declared
     and succeeds == declared.accepts(field.all_entries(fields))
   claim if fails { Log.record never called }
+  claim if fails Unwrapped(refusal) {
+    any entry in field.all_entries(fields) {
+      entry.value is :plain(_) and refusal.name == entry.name.unquoted()
+    }
+  }
+
   claim if succeeds {
     Log.record.calls.size == 1 or Log.is_enabled(level: level) returned false
   }
