@@ -120,6 +120,41 @@ test "the rotation length has to be above zero" {
   expect new(1us, []) succeeds
 }
 
+test "a list or a pattern isn't accepted as a name" {
+  name = each(
+    "email,address",
+    "email;address",
+    "email|address",
+    "address.*",
+    "e?mail",
+    "to[0].name",
+    `"email"`,
+    "'email'",
+    `adr\u00e8sse`,
+    "email\naddress",
+  )
+
+  expect new(1h, [name]) fails _
+}
+
+test "a bad rotation is reported before a bad name" {
+  expect new(0s, ["a,b"]) fails InvalidRotation { rotation: 0s }
+}
+
+test "any other name is accepted, and taken literally"
+    with Logger = new(1h, ["email\r\n", "home address", "$name", "user:id", "adrèsse", ""]) {
+  name: Literal = each("email", "home address", "$name", "user:id", "adrèsse")
+  unwrapped = field.text(name, "ann@example.com")
+  expect info(wrap("session-1"), "seen", [unwrapped]) fails Unwrapped { name }
+  info(wrap("session-1"), "seen", [field.text("note", "ann@example.com")])
+  expect Log.lines.size == 1 and latest_line().ends_with(` note="ann@example.com"`)
+}
+
+test "a field may have a name that can't be declared" with Logger = new(1h, ["email"]) {
+  info(wrap("session-1"), "seen", [field.text("a,b", "ann@example.com")])
+  expect latest_line().ends_with(` a,b="ann@example.com"`)
+}
+
 test "a value has the same pseudonym under any name and nesting" with Logger = hourly() {
   ann = wrap("ann@example.com")
   pseudonym = logged_pseudonym("session-1", "ann@example.com")
