@@ -35,3 +35,11 @@ internal spec fn Declared.is_for(self, names: [Str]) -> Bool {
     @covers(entry) == any name in names { entry.path.has_name(name) }
   }
 }
+
+// Inside its ends, it has no control character, and nothing that marks a list, a pattern, a
+// quotation or an escape.
+internal spec fn is_single_name(name: Str) -> Bool {
+  every byte in name.trim().bytes {
+    byte is not 0..=31 | 127 | ',' | ';' | '|' | '*' | '?' | '[' | ']' | '"' | '\'' | '\\'
+  }
+}

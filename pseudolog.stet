@@ -5,7 +5,7 @@ pub module
 
 import system
 import tasks
-import ./declared { Declared }
+import ./declared { Declared, is_single_name }
 import ./field
 import ./keyring { Keyring, Rotation, period_of }
 import ./line { Stamp }
@@ -42,6 +42,15 @@ InvalidRotation is Shown {
   }
 }
 
+// A declared name looks like a list, a pattern or a quotation. This has it as it was given.
+pub data InvalidName { name: Text }
+
+InvalidName is Shown {
+  fn text(self) -> Text {
+    "can't declare the name {@name}: give each name by itself, with dots and no patterns"
+  }
+}
+
 // A field that's declared personal arrived unwrapped. This has its name, and never its value.
 pub data Unwrapped { name: Text }
 
@@ -53,8 +62,17 @@ Unwrapped is Shown {
 
 // Returns a provider for Logger, whose pseudonyms change every `rotation`. A field that has one of
 // `personal_names`, or is nested in one that does, has to be wrapped.
-pub fn new(rotation: Duration, personal_names: [Str]) -> State fails InvalidRotation {
-  claim fails == (rotation <= 0s)
+pub fn new(rotation: Duration, personal_names: [Str]) -> State fails InvalidRotation | InvalidName {
+  claim succeeds == (rotation > 0s and every name in personal_names { is_single_name(name) })
+  claim (fails InvalidRotation(_)) == (rotation <= 0s)
+  claim if fails InvalidName(invalid) {
+    any at, name in personal_names {
+      invalid.name == name
+        and not is_single_name(name)
+        and every earlier in 0..at { is_single_name(personal_names[earlier]) }
+    }
+  }
+
   claim if succeeds {
     result.keyring.rotation == rotation and result.keyring.drawn.is_empty()
   }

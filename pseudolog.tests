@@ -134,7 +134,13 @@ test "a list or a pattern isn't accepted as a name" {
     "email\naddress",
   )
 
-  expect new(1h, [name]) fails _
+  expect new(1h, [name]) fails InvalidName { name }
+}
+
+test "the first bad name is reported, as it was given" {
+  expect new(1h, ["email", " to.*.name ", "a,b"]) fails InvalidName { name: " to.*.name " }
+  expect "{InvalidName { name: " to.*.name " }}"
+    == "can't declare the name  to.*.name : give each name by itself, with dots and no patterns"
 }
 
 test "a bad rotation is reported before a bad name" {

@@ -1,7 +1,9 @@
 // Compares refusals with a plain reading of the rule for declared names, on generated nestings.
 
-import pseudolog { Field, Logger, Unwrapped, wrap }
+import logging
+import pseudolog { Field, InvalidName, Logger, Unwrapped, wrap }
 import system { FakeLog }
+import unicode
 import pseudolog/field
 
 with Log = FakeLog.new()
@@ -100,4 +102,81 @@ test "declaring the name that a value was written under stops it being written" 
   with Logger = pseudolog.new(1h, [name]) {
     expect pseudolog.info(wrap("session-1"), "seen", fields) fails Unwrapped { name }
   }
+}
+
+// This goes past ASCII, to the control characters that aren't in it.
+test "each character is accepted or refused in a declared name, wherever it is" {
+  code = each(0..256)
+  character = Char.of(u32(code)) else panic("it's below the surrogates")
+  (before, after) = each(("to", "name"), ("", "name"), ("to", ""), ("", ""))
+  name = "{before}{character}{after}"
+  is_trimmed = (before == "" or after == "") and "\t\n\u{c}\r".contains("{character}")
+  is_control = code < 32 or code == 127
+  if (is_control and not is_trimmed) or `,;|*?[]"'\`.contains("{character}") {
+    expect pseudolog.new(1h, ["email", name]) fails InvalidName { name }
+  } else {
+    expect pseudolog.new(1h, ["email", name]) succeeds
+  }
+}
+
+type Format = plain | json
+
+fn log_as(format: Format, fields: [Field]) {
+  match format {
+    :plain => pseudolog.info(wrap("session-1"), "seen", fields)
+    :json => with Log = logging.JsonLogger.new() {
+      pseudolog.info(wrap("session-1"), "seen", fields)
+    }
+  }
+}
+
+// Returns what a line shows as the name of a field whose value is "unwrapped".
+fn name_in_line(format: Format, unwrapped: Field) -> Text {
+  with Logger = pseudolog.new(1h, []) { log_as(format, [unwrapped]) }
+  line = Log.lines.pop() else panic("nothing was logged")
+  name = match format {
+    :plain => line.cut_text(`session="`).1?.cut_text(`" `).1?.strip_suffix(`="unwrapped"`)
+    :json => line.cut_text(`"session":"`).1?.cut_text(`","`).1?.strip_suffix(`":"unwrapped"}`)
+  }
+
+  name else panic("the line has no such field")
+}
+
+// A name that's copied from a line either stops the logger from starting, or protects its field.
+fn expect_copy_protects(format: Format, unwrapped: Field) {
+  name = name_in_line(format, unwrapped)
+  if not name.chars.any(character => unicode.is_letter(character)) { return }
+  logger = pseudolog.new(1h, [name]) catch InvalidName(_) { return }
+  with Logger = logger { expect log_as(format, [unwrapped]) fails Unwrapped { .. } }
+  expect Log.lines.is_empty()
+}
+
+// A line writes most of these differently from the code, with an escape or a prefix.
+fn awkward_name() -> Literal {
+  each(
+    "adrèsse",
+    "a\tb",
+    "\temail",
+    "email\n",
+    "email\u{b}",
+    "a\u{7f}b",
+    "a\u{85}b",
+    "a\u{2028}b",
+    `a\b`,
+    `"email"`,
+    `"session"`,
+    `"a`,
+    "a,b",
+    "a=b",
+    "home address",
+  )
+}
+
+test "a name that's copied from a line never silently misses its field" {
+  inner = field.text(awkward_name(), "unwrapped")
+  expect_copy_protects(each(Format.all), match each(0..3) {
+    0 => inner
+    1 => field.group(awkward_name(), [inner])
+    else => field.list(awkward_name(), [[inner]])
+  })
 }
