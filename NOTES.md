@@ -1,9 +1,8 @@
 # Notes
 
 ## Open questions about the spec
-- **Should `new` fail on a name that looks like a mistake?** Names are taken literally, so
-  `address.*` and `email,address` protect nothing. Nor does `field_session` protect a field called
-  `session`.
+- **Should `field_session` protect a field called `session`?** Names are taken literally, so it
+  doesn't.
 
 ## Rules that must always hold
 1. A customer's wrapped value is never in a log line, whatever name or nesting it arrives under.
@@ -27,6 +26,10 @@
 - A rotation may have any length above zero, and a line any number of values.
 - Periods count from the start of 1970 in UTC, so a rotation of 24 hours happens at midnight UTC.
 - Values are equal if their bytes are, so `Ann@example.com` and `ann@example.com` differ.
+- `new` fails with `InvalidName` if a name, once its ends are trimmed, has an ASCII control character
+  or any of `, ; | * ? [ ] " ' \`. The failure holds the first such name, as it was given. A bad
+  rotation is reported first. Every other name is taken literally, even a blank one, and a field may
+  have any name.
 - A declared name matches whole parts of a field's dotted name, at any depth, ignoring ASCII case
   and list positions. It covers all that's nested in that field, and may have dots, as in
   `buyer.name`. Only ASCII case is ignored.

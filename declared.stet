@@ -3,6 +3,18 @@
 import ./line { Entry }
 import ./name_path { NamePath }
 
+// These mark a list, a pattern, a quotation or an escape. Taken literally, a name that has one
+// would miss the fields that it was meant for.
+const punctuation = ascii_set(`,;|*?[]"'\`)
+
+// Returns the position of the first name that can't be declared.
+internal fn find_invalid(names: [Str]) -> Int? {
+  names.find_where(name => name.trim().bytes.any(byte => is_control(byte) or punctuation.has(byte)))
+}
+
+// Str.has_controls would also refuse the control characters outside ASCII.
+fn is_control(byte: u8) -> Bool { byte < ' ' or byte == 0x7f }
+
 internal type Declared { paths: List<NamePath> }
 
 internal fn Declared.new(names: [Str]) -> Declared {

@@ -5,7 +5,7 @@ pub module
 
 import system
 import tasks
-import ./declared { Declared, is_single_name }
+import ./declared { Declared, find_invalid, is_single_name }
 import ./field
 import ./keyring { Keyring, Rotation, period_of }
 import ./line { Stamp }
@@ -80,6 +80,7 @@ pub fn new(rotation: Duration, personal_names: [Str]) -> State fails InvalidRota
   claim if succeeds { result.declared.is_for(personal_names) }
 
   length = Rotation.of(rotation) else fail InvalidRotation { rotation }
+  if find_invalid(personal_names) is some(at) { fail InvalidName { name: personal_names[at] } }
   State { keyring: Keyring.new(length), declared: Frozen.of(Declared.new(personal_names)) }
 }
 
