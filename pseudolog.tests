@@ -249,6 +249,42 @@ test "a declared position covers the others, even if they're spelled out in a na
   expect info(wrap("session-1"), "seen", [unwrapped]) fails Unwrapped { name: "to.1.name" }
 }
 
+test "a name that has the line's prefix covers the field that gets it"
+    with Logger = new(1h, ["field_session"]) {
+  name: Literal = each("session", "field_session")
+  unwrapped = field.text(name, "ann@example.com")
+  expect info(wrap("session-1"), "seen", [unwrapped]) fails Unwrapped { name }
+  expect Log.lines.is_empty()
+  info(wrap("session-1"), "seen", [field.personal("session", wrap("ann@example.com"))])
+  written = value_in(latest_line(), "field_session")
+  expect written == logged_pseudonym("session-1", "ann@example.com")
+}
+
+test "a name that has the line's prefix doesn't cover a field that doesn't get it"
+    with Logger = new(1h, ["field_session"]) {
+  (unwrapped, name) = each(
+    (field.group("buyer", [field.text("session", "ann@example.com")]), "buyer.session"),
+    (field.group("session", [field.text("id", "ann@example.com")]), "session.id"),
+    (field.text("Session", "ann@example.com"), "Session"),
+  )
+
+  info(wrap("session-1"), "seen", [unwrapped])
+  expect latest_line().ends_with(" {name}=\"ann@example.com\"")
+}
+
+test "a name that has the JSON log's prefix covers its field in any log, at any level"
+    with Logger = new(1h, ["FIELD_TIME"]) {
+  (session, fields) = (wrap("session-1"), [field.number("time", 5)])
+  expect info(session, "seen", fields) fails Unwrapped { name: "time" }
+  with Log = logging.JsonLogger.new(min_level: :info) {
+    expect info(session, "seen", fields) fails Unwrapped { name: "time" }
+    expect debug(session, "seen", fields) fails Unwrapped { name: "time" }
+  }
+
+  info(session, "seen", [field.number("level", 5)])
+  expect Log.lines.size == 1 and latest_line().ends_with(" level=5")
+}
+
 test "a name that only resembles a declared one is accepted" with Logger = hourly() {
   info(wrap("session-1"), "seen", [
     field.number("emails_sent", 2),
