@@ -44,8 +44,16 @@ internal spec fn Declared.accepts(self, entries: [Entry]) -> Bool {
 // It covers what each of the names declares, however many there are, and nothing else.
 internal spec fn Declared.is_for(self, names: [Str]) -> Bool {
   every entry: Entry {
-    @covers(entry) == any name in names { entry.path.has_name(name) }
+    @covers(entry) == any name in names {
+      entry.path.has_name(name) or is_prefixed_form(name, entry.name)
+    }
   }
+}
+
+// The declared name is what a plain or JSON line may write in place of this field's name.
+spec fn is_prefixed_form(name: Str, field_name: Str) -> Bool {
+  field_name is "at" | "period" | "session" | "time" | "level" | "msg"
+    and name.trim().lower_ascii().bytes == "field_".bytes + field_name.bytes
 }
 
 // Inside its ends, it has no control character, and nothing that marks a list, a pattern, a

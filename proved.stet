@@ -54,14 +54,22 @@ pub proof fn declared_text_is_refused(
   claim not declared.accepts(all_entries([field.text(name, value)]))
 }
 
-// Putting a refused field in a group doesn't get it past the logger.
+// One of the fields is unwrapped, and has one of the names in its path. That leaves out `session`
+// under a declared `field_session`, which loses the prefix when it's nested.
+spec fn has_unwrapped(fields: [Field], names: [Str]) -> Bool {
+  any entry in all_entries(fields) {
+    entry.value is :plain(_) and any name in names { entry.path.has_name(name) }
+  }
+}
+
+// Putting such a field in a group doesn't get it past the logger.
 pub proof fn a_group_hides_nothing(
   names: [Str],
   declared: Declared,
   name: Literal,
   fields: [Field],
 ) {
-  require declared.is_for(names) and not declared.accepts(all_entries(fields))
+  require declared.is_for(names) and has_unwrapped(fields, names)
 
   claim not declared.accepts(all_entries([field.group(name, fields)]))
 }
@@ -74,9 +82,7 @@ pub proof fn a_list_hides_nothing(
   items: [List<Field>],
   at: Int,
 ) {
-  require declared.is_for(names)
-    and 0 <= at < items.size
-    and not declared.accepts(all_entries(items[at]))
+  require declared.is_for(names) and 0 <= at < items.size and has_unwrapped(items[at], names)
 
   claim not declared.accepts(all_entries([field.list(name, items)]))
 }

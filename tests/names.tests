@@ -20,6 +20,8 @@ table Word   | spelling: Literal | parts: List<Text> {
   numbered   | "user.2.mail"     | ["user", "2", "mail"]
   one        | "1"               | ["1"]
   two        | "2"               | ["2"]
+  time       | "time"            | ["time"]
+  field_time | "Field_time"      | ["field_time"]
 }
 
 type Layer = group(Word) | list(Word)
@@ -71,6 +73,7 @@ fn has_in_a_row(parts: [Text], wanted: [Text]) -> Bool {
 }
 
 fn is_declared(leaf: Leaf, name: Name) -> Bool {
+  if name == [:field_time] and leaf.word == :time and leaf.layers.is_empty() { return true }
   wanted = name.flat_map(word => word.parts)
   if not wanted.any(is_word) { return has_in_a_row(parts_of(leaf), wanted) }
   has_in_a_row(parts_of(leaf).filter(is_word), wanted.filter(is_word))
@@ -169,6 +172,12 @@ fn awkward_name() -> Literal {
     "a,b",
     "a=b",
     "home address",
+    "at",
+    "period",
+    "session",
+    "time",
+    "level",
+    "msg",
   )
 }
 
@@ -179,4 +188,70 @@ test "a name that's copied from a line never silently misses its field" {
     1 => field.group(awkward_name(), [inner])
     else => field.list(awkward_name(), [[inner]])
   })
+}
+
+type Nesting = group(Literal) | list(Literal)
+type Nestings = List<Nesting> where it.size <= 3
+
+test "nor does a copy of any other name, at any depth" (
+  format: Format,
+  name: Literal,
+  nestings: Nestings,
+) {
+  var made = field.text(name, "unwrapped")
+  for nesting in nestings {
+    made = match nesting {
+      :group(outer) => field.group(outer, [made])
+      :list(outer) => field.list(outer, [[made]])
+    }
+  }
+
+  expect_copy_protects(format, made)
+}
+
+fn prefixed_name() -> Literal { each("at", "period", "session", "time", "level", "msg") }
+
+fn is_refused(format: Format, declared: Str, unwrapped: Field) -> Bool {
+  with Logger = pseudolog.new(1h, [declared]) {
+    log_as(format, [unwrapped]) catch Unwrapped(_) { return true }
+  }
+
+  false
+}
+
+test "each prefixed name, in any case, covers its own field and none of the other five" {
+  (meant, name) = (prefixed_name(), prefixed_name())
+  declared = each("field_{meant}", " Field_{meant.upper_ascii()}\n")
+  expect is_refused(each(Format.all), declared, field.number(name, 5)) == (name == meant)
+}
+
+test "a prefixed name doesn't cover a nested field" {
+  name = prefixed_name()
+  unwrapped = each(
+    field.group("buyer", [field.number(name, 5)]),
+    field.group("", [field.number(name, 5)]),
+    field.list("0", [[field.number(name, 5)]]),
+    field.group(name, [field.number("id", 5)]),
+    field.group(name, [field.number("", 5)]),
+    field.list(name, [[field.number(name, 5)]]),
+  )
+
+  expect not is_refused(each(Format.all), "field_{name}", unwrapped)
+}
+
+test "the prefix means nothing unless both names are spelled exactly" {
+  (declared, name): (Str, Literal) = each(
+    ("field_session", "SESSION"),
+    ("field_session", " session"),
+    ("field_session", "session.0"),
+    ("field_session", `"session"`),
+    ("field_session.", "session"),
+    ("field_session.0", "session"),
+    ("buyer.field_session", "session"),
+    ("field_field_session", "field_session"),
+    ("field_email", "email"),
+    ("session", "field_session"),
+  )
+
+  expect not is_refused(each(Format.all), declared, field.number(name, 5))
 }
