@@ -1,9 +1,5 @@
 # Notes
 
-## Open questions about the spec
-- **Should `field_session` protect a field called `session`?** Names are taken literally, so it
-  doesn't.
-
 ## Rules that must always hold
 1. A customer's wrapped value is never in a log line, whatever name or nesting it arrives under.
 2. Within one session and one period, equal values always get the same pseudonym.
@@ -12,12 +8,14 @@
    secret is never used for a timestamp outside it.
 5. Each period's secret is drawn fresh, and forgotten when the period ends.
 6. A field that's declared personal and arrives unwrapped is refused, not written.
+7. If a field's name is copied from a written line and declared, and it has a letter in it, then
+   either the logger won't start, or that field is refused when it's unwrapped.
 
 ## Other rules
 - Rule 1 covers the wrapped values of the line that's being written, and every ordinary value on
   that line. It leaves out a chance match with the message, a field's name, the time, a pseudonym or
-  an escape such as `\u00eb`. For now, it also leaves out a copy in another case, and a plain copy of
-  a value that's only wrapped on another line.
+  an escape such as `\u00eb`. For now, it also leaves out a copy in another case, and a plain copy
+  of a value that's only wrapped on another line.
 - A refusal fails the whole call, which writes nothing.
 - A forgotten secret is only zeroed if the importer says `must wipe memory`. Importers aren't to
   grant the package anything more, such as `may reveal`.
@@ -26,9 +24,9 @@
 - A rotation may have any length above zero, and a line any number of values.
 - Periods count from the start of 1970 in UTC, so a rotation of 24 hours happens at midnight UTC.
 - Values are equal if their bytes are, so `Ann@example.com` and `ann@example.com` differ.
-- `new` fails with `InvalidName` if a name, once its ends are trimmed, has an ASCII control character
-  or any of `, ; | * ? [ ] " ' \`. The failure holds the first such name, as it was given. A bad
-  rotation is reported first. Every other name is taken literally, even a blank one, and a field may
+- `new` fails with `InvalidName` if a name, once its ends are trimmed, has an ASCII control
+  character or any of `, ; | * ? [ ] " ' \`. The failure holds the first such name, as it was given.
+  A bad rotation is reported first. Every other name is accepted, even a blank one, and a field may
   have any name.
 - A declared name matches whole parts of a field's dotted name, at any depth, ignoring ASCII case
   and list positions. It covers all that's nested in that field, and may have dots, as in
@@ -39,6 +37,13 @@
 - An unwrapped declared field is refused even if its line's level is turned off.
 - A field called `at`, `period` or `session` is written with the prefix `field_`. Names aren't
   quoted in a plain line, so there one with a space, such as `seen at`, can read as two.
+- A declared `field_at`, `field_period`, `field_session`, `field_time`, `field_level` or
+  `field_msg`, in any ASCII case, also covers the field that gets that prefix: one that isn't
+  nested, and is called exactly `at`, `period`, `session`, `time`, `level` or `msg`. That holds for
+  plain and JSON logs alike, and the refusal names the field as the code does.
+- Rule 7 doesn't reach a name that the program's Log provider changes in another way, which the
+  package can't see. With `JsonLogger.new(groups: ["http"])`, a field called `http` is written as
+  `field_http`, and declaring that doesn't cover it.
 - Fields are written whole and in the order given, even if two share a name. An empty group or list
   writes nothing.
 - An empty wrapped value gets a pseudonym, and doesn't count as being contained in other values.

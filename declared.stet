@@ -1,6 +1,6 @@
 // Finds the fields that are declared personal but arrive unwrapped.
 
-import ./line { Entry }
+import ./line { Entry, prefixed_names }
 import ./name_path { NamePath }
 
 // These mark a list, a pattern, a quotation or an escape. Taken literally, a name that has one
@@ -15,16 +15,24 @@ internal fn find_invalid(names: [Str]) -> Int? {
 // Str.has_controls would also refuse the control characters outside ASCII.
 fn is_control(byte: u8) -> Bool { byte < ' ' or byte == 0x7f }
 
-internal type Declared { paths: List<NamePath> }
+// `prefixed` has `session` if `field_session` is declared, and so on.
+internal type Declared { paths: List<NamePath>, prefixed: List<Text> }
 
 internal fn Declared.new(names: [Str]) -> Declared {
   claim result.is_for(names)
 
-  Declared { paths: names.map(name => NamePath.of(name)) }
+  lower = names.map(name => name.trim().lower_ascii())
+  Declared {
+    paths: names.map(name => NamePath.of(name)),
+    prefixed: prefixed_names.filter(name => lower.has("field_{name}")),
+  }
 }
 
-// A declared name covers a field at any depth, and all that's nested in it.
-internal fn Declared.covers(self, entry: Entry) -> Bool { @paths.any(path => entry.path.has(path)) }
+// A declared name covers a field at any depth, and all that's nested in it. But a line only adds
+// its prefix to an exact, whole name, so `prefixed` is compared with that and not with the path.
+internal fn Declared.covers(self, entry: Entry) -> Bool {
+  @paths.any(path => entry.path.has(path)) or @prefixed.any(name => name == entry.name)
+}
 
 internal fn Declared.find_unwrapped(self, entries: [Entry]) -> Int? {
   claim (result is none) == @accepts(entries)

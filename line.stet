@@ -18,6 +18,9 @@ internal data Stamp { time: Moment, period: Int, secret: Secret? }
 // The fields that begin each line.
 const own_names: List<Text> = ["at", "period", "session"]
 
+// The names that a line may write with `field_` in front. The JSON log does that to the last three.
+internal const prefixed_names: List<Text> = own_names + ["time", "level", "msg"]
+
 internal fn write(
   level: LogLevel,
   message: Literal,
