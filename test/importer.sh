@@ -81,6 +81,14 @@ run 'long = "x".repeat(10_000_000)
     ])'
 test "$(tr -cd x < lines.log | wc -c)" -eq 10000000
 
+# A million names can be declared, and an importer can catch the failure for a bad one after them.
+run 'names = List.filled_by(1_000_000, n => "name{n}") + ["email,address"]
+    _ = pseudolog.new(1h, names[..1_000_000].map(name => name[..]))
+    _ = pseudolog.new(1h, names.map(name => name[..])) catch pseudolog.InvalidName(invalid) {
+      Log.line("refused {invalid.name}")
+    }'
+grep -q '^refused "email,address"$' lines.log
+
 # Nothing outside the package can read a wrapped value or a secret.
 refuse interpolation-type 'Log.line("{email}")'
 refuse not-comparable 'Log.line("{email == session}")'
