@@ -1,7 +1,8 @@
 # Notes
 
 ## Rules that must always hold
-1. A customer's wrapped value is never in a log line, whatever name or nesting it arrives under.
+1. No line holds a copy of its session's id, of a value that its session guards, or of one of its
+   wrapped fields, whatever name or nesting it arrives under.
 2. Within one session and one period, equal values always get the same pseudonym.
 3. Nothing that the logger adds to a line links a person across periods, not even the session.
 4. A timestamp's period is the timestamp divided by the rotation length, rounded down, and a period's
@@ -10,12 +11,31 @@
 6. A field that's declared personal and arrives unwrapped is refused, not written.
 7. If a field's name is copied from a written line and declared, and it has a letter in it, then
    either the logger won't start, or that field is refused when it's unwrapped.
+8. An excerpt that isn't replaced whole loses nothing but its copies, and each shows the pseudonym
+   that its value has as a wrapped field in that session and period.
+9. An ordinary field or an excerpt that holds no copy is written unchanged.
 
 ## Other rules
-- Rule 1 covers the wrapped values of the line that's being written, and every ordinary value on
-  that line. It leaves out a chance match with the message, a field's name, the time, a pseudonym or
-  an escape such as `\u00eb`. For now, it also leaves out a copy in another case, and a plain copy
-  of a value that's only wrapped on another line.
+- Rule 1 leaves out a chance match with the message, a field's name, the time, a pseudonym,
+  `withheld` or an escape such as `\u00eb`, even one that runs on into an excerpt's own words.
+- A copy of a value of six bytes or more is any stretch of text that spells it. ASCII case is
+  ignored, `+` and a space are alike, and any byte may be its `%XX` escape, in either case. A copy
+  of a shorter value is its exact bytes, and an empty value has none.
+- Those allowances combine, so `%41` spells `a` and `%2B` spells a space. A `%` in the text may also
+  stand for itself, and a copy may begin just after one, as in `LIKE '%31415926%'`. A value's own
+  escapes aren't decoded, so `a%20b` in a value isn't spelled by `a b`.
+- An ordinary text or number that holds a copy is replaced by the pseudonym of that whole text.
+- In an excerpt, each copy is replaced in place by its value's pseudonym, and what's put in isn't
+  searched again. A copy inside a longer one goes with the longer one. If two that remain overlap,
+  or one is of a value under six bytes, the excerpt is replaced whole. Touching isn't overlapping.
+- A stretch that's a copy of several values takes the one that it equals exactly, or else the first
+  of the id, the guarded values in the order attached, and the line's wrapped fields in order.
+- An excerpt is unwrapped, so it's refused under a declared name.
+- Guarded values count as wrapped values of each line that's logged with their session, in every
+  period, but aren't written. Guarding writes nothing, changes no pseudonym and leaves the earlier
+  session as it was. The logger keeps no guarded value.
+- A session that guards values is a `Personal`. As a wrapped field, or attached to another session,
+  it stands for its id alone, and doesn't bring what it guards.
 - A refusal fails the whole call, which writes nothing.
 - A forgotten secret is only zeroed if the importer says `must wipe memory`. Importers aren't to
   grant the package anything more, such as `may reveal`.
@@ -46,7 +66,7 @@
   `field_http`, and declaring that doesn't cover it.
 - Fields are written whole and in the order given, even if two share a name. An empty group or list
   writes nothing.
-- An empty wrapped value gets a pseudonym, and doesn't count as being contained in other values.
+- An empty wrapped value gets a pseudonym.
 - If the clock goes back into a period whose secret was drawn and forgotten, the line is written
-  with `withheld` in place of each pseudonym. No other period is `withheld`, even if the clock was
-  set ahead of it.
+  with `withheld` in place of each pseudonym, in an excerpt too. No other period is `withheld`, even
+  if the clock was set ahead of it.
