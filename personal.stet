@@ -1,6 +1,7 @@
 // The only module that can read a wrapped value, so keep it small.
 
 import ./keyring { Secret }
+import ./spelling { has_copy, holds_copy }
 
 // A seal may cross any port, because a program's own queues and session stores are ports.
 sealed Hidden from host to host
@@ -23,13 +24,10 @@ internal spec fn Personal.contents(self) -> [u8] { @bytes() }
 internal fn Personal.occurs_in(self, text: Str) -> Bool {
   claim result == @is_found_in(text.bytes)
 
-  not @bytes().is_empty() and text.bytes.contains(@bytes())
+  has_copy(text.bytes, @bytes())
 }
 
-// An empty value isn't found anywhere. Any other is, wherever all of its bytes are in a row.
-internal spec fn Personal.is_found_in(self, text: [u8]) -> Bool {
-  @contents().size > 0 and any at in 0..text.size { appears_at(text, @contents(), at) }
-}
+internal spec fn Personal.is_found_in(self, text: [u8]) -> Bool { holds_copy(text, @contents()) }
 
 // Returns "p_" and 16 letters, which spell the whole of a 64-bit keyed hash.
 internal fn Personal.pseudonym(self, session: Personal, secret: Secret) -> Text {

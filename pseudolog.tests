@@ -352,6 +352,21 @@ test "an ordinary field that repeats a wrapped value is replaced too" with Logge
   expect value_in(written, "plan") == "team"
 }
 
+test "an ordinary field that spells a wrapped value another way is replaced too"
+    with Logger = hourly() {
+  info(wrap("6f1c0a9e52d7"), "seen", [
+    field.text("query", "zo%c3%ab+smith"),
+    field.text("shouted", "ZOË SMITH"),
+    field.text("cookie", "sid=6F1C0A9E52D7"),
+    field.list("to", [[field.personal("name", wrap("Zoë Smith"))]]),
+  ])
+
+  written = latest_line()
+  expect value_in(written, "query") == logged_pseudonym("6f1c0a9e52d7", "zo%c3%ab+smith")
+  expect value_in(written, "shouted") == "ZOË SMITH"
+  expect value_in(written, "cookie") == logged_pseudonym("6f1c0a9e52d7", "sid=6F1C0A9E52D7")
+}
+
 // Every text of up to three letters from "aA1", so that values overlap in every way.
 fn short_text() -> Text {
   List.filled_by(each(0..=3), _ => each("a", "A", "1")).join("")

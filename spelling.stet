@@ -1,0 +1,103 @@
+// Finds the copies of a value in a text. The copy of a long value may be spelled in other ways.
+
+// A value of fewer bytes is only found by its exact bytes, or the state OR would be in every error.
+const min_long_size = 6
+
+// Returns whether any stretch of the text is a copy of the value.
+internal fn has_copy(text: [u8], value: [u8]) -> Bool {
+  claim result == holds_copy(text, value)
+
+  if value.size < min_long_size { return not value.is_empty() and text.contains(value) }
+  for start in 0..text.size {
+    if spelling_end(text, start, value) is not none { return true }
+  }
+
+  false
+}
+
+// Returns where the longest spelling of the value that begins at `start` ends. Decoding the text
+// first would miss some, since `%25` may be a percent sign's escape or three bytes of the value.
+fn spelling_end(text: [u8], start: Size, value: [u8]) -> Int? {
+  claim every end in 0..=text.size {
+    if spells(text, start, end, value, 0) { result is some(furthest) and end <= furthest }
+  }
+
+  claim if result is some(end) { spells(text, start, end, value, 0) }
+
+  // Where both readings fit, the escape is kept in `untried` until the other has been followed.
+  var at: Int = start, done = 0, untried = List<(Int, Int)>(), furthest: Int? = none
+  loop {
+    if done == value.size {
+      furthest = max(furthest else at, at)
+    } else if at < text.size {
+      wanted = fold(value[done])
+      if escape_at(text, at) is some(byte) and fold(byte) == wanted {
+        untried.push((at + 3, done + 1))
+      }
+
+      if fold(text[at]) == wanted {
+        at += 1
+        done += 1
+        continue
+      }
+    }
+
+    next = untried.pop() else return furthest
+    at = next.0
+    done = next.1
+  }
+}
+
+// Bytes that are alike fold to the same one.
+fn fold(byte: u8) -> u8 {
+  if byte == '+' { ' ' } else { byte.lower_ascii() }
+}
+
+// Returns the byte that's written as `%XX` at a position.
+fn escape_at(text: [u8], at: Size) -> u8? {
+  if at + 3 > text.size or text[at] != '%' { return none }
+  u8(16 * (try text[at + 1].to_digit(16)) + (try text[at + 2].to_digit(16)))
+}
+
+internal spec fn holds_copy(text: [u8], value: [u8]) -> Bool {
+  any start in 0..text.size {
+    any end in 0..=text.size { is_copy(text, start, end, value) }
+  }
+}
+
+// The stretch of the text from `start` to `end` is a copy of the value.
+internal spec fn is_copy(text: [u8], start: Int, end: Int, value: [u8]) -> Bool {
+  if value.size >= 6 {
+    spells(text, start, end, value, 0)
+  } else {
+    value.size > 0 and end == start + value.size and appears_at(text, value, start)
+  }
+}
+
+// The stretch from `at` to `end` spells all but the first `done` bytes of the value. Each is
+// written as a byte that's like it, or as the escape of one.
+spec fn spells(text: [u8], at: Int, end: Int, value: [u8], done: Int) -> Bool {
+  decreases value.size - done
+
+  if not (0 <= at <= end <= text.size and 0 <= done <= value.size) { return false }
+  if done == value.size { return at == end }
+  (at < end and is_alike(text[at], value[done]) and spells(text, at + 1, end, value, done + 1))
+    or (is_escape(text, at)
+      and is_alike(16 * digit_of(text[at + 1]) + digit_of(text[at + 2]), value[done])
+      and spells(text, at + 3, end, value, done + 1))
+}
+
+spec fn is_escape(text: [u8], at: Int) -> Bool {
+  0 <= at
+    and at + 3 <= text.size
+    and text[at] == '%'
+    and digit_of(text[at + 1]) < 16
+    and digit_of(text[at + 2]) < 16
+}
+
+// They're equal, or one letter in its two cases, or a plus sign and a space.
+spec fn is_alike(a: Int, b: Int) -> Bool {
+  a == b
+    or ('A' <= min(a, b) <= 'Z' and max(a, b) == min(a, b) + 32)
+    or (min(a, b) == ' ' and max(a, b) == '+')
+}
