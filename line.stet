@@ -4,6 +4,7 @@ import system { LogField, LogLevel, LogRecord, LogValue }
 import ./keyring { Secret }
 import ./name_path { NamePath }
 import ./personal { Personal, is_pseudonym, is_pseudonym_of }
+import ./spelling { Searched }
 
 internal type Plain = text(Text) | number(Int)
 internal type Value = wrapped(Personal) | plain(Plain)
@@ -135,7 +136,8 @@ fn written_value(value: Value, session: Personal, hidden: [Personal], secret: Se
     :wrapped(wrapped) => :text(mask(wrapped, session, secret))
     :plain(plain) => {
       text = plain.to_text()
-      is_repeat = session.occurs_in(text) or hidden.any(wrapped => wrapped.occurs_in(text))
+      searched = Searched.new(text)
+      is_repeat = session.occurs_in(searched) or hidden.any(wrapped => wrapped.occurs_in(searched))
       if is_repeat { :text(mask(Personal.wrap(text), session, secret)) } else { plain }
     }
   }

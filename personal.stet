@@ -1,30 +1,30 @@
 // The only module that can read a wrapped value, so keep it small.
 
 import ./keyring { Secret }
-import ./spelling { has_copy, holds_copy }
+import ./spelling { Pattern, Searched, holds_copy }
 
 // A seal may cross any port, because a program's own queues and session stores are ports.
 sealed Hidden from host to host
 
 // A personal value, which can be stored, copied and passed on, but not read, printed or compared.
-pub type Personal { hidden: Frozen<Hidden<Text>> }
+pub type Personal { hidden: Frozen<Hidden<Pattern>> }
 
 internal fn Personal.wrap(take text: Text) -> Personal {
   claim result.contents() == old text.bytes
 
-  Personal { hidden: Frozen.of(Hidden(text)) }
+  Personal { hidden: Frozen.of(Hidden(Pattern.new(text))) }
 }
 
-fn Personal.bytes(self) -> [u8] { reveal @hidden.bytes }
+fn Personal.bytes(self) -> [u8] { reveal @hidden.exact.bytes }
 
 // What was wrapped. Only claims can call this.
 internal spec fn Personal.contents(self) -> [u8] { @bytes() }
 
 // This stays inside the package, since a caller could use it to guess a value.
-internal fn Personal.occurs_in(self, text: Str) -> Bool {
-  claim result == @is_found_in(text.bytes)
+internal fn Personal.occurs_in(self, searched: Searched) -> Bool {
+  claim result == @is_found_in(searched.text.bytes)
 
-  has_copy(text.bytes, @bytes())
+  reveal @hidden.occurs_in(searched)
 }
 
 internal spec fn Personal.is_found_in(self, text: [u8]) -> Bool { holds_copy(text, @contents()) }

@@ -3,20 +3,67 @@
 // A value of fewer bytes is only found by its exact bytes, or the state OR would be in every error.
 const min_long_size = 6
 
-// Returns whether any stretch of the text is a copy of the value.
-internal fn has_copy(text: [u8], value: [u8]) -> Bool {
-  claim result == holds_copy(text, value)
+// A value, made ready to be searched for.
+internal type Pattern { internal readonly exact: Text, folded: List<u8>, has_percent: Bool }
+  claim @folded == @exact.bytes.map(byte => fold(byte)) and @has_percent == @exact.bytes.has('%')
 
-  if value.size < min_long_size { return not value.is_empty() and text.contains(value) }
-  for start in 0..text.size {
-    if spelling_end(text, start, value) is not none { return true }
-  }
+internal fn Pattern.new(take exact: Text) -> Pattern {
+  claim result.exact == old exact
 
-  false
+  Pattern { folded: exact.bytes.map(byte => fold(byte)), has_percent: exact.has('%'), exact }
 }
 
-// Returns where the longest spelling of the value that begins at `start` ends. Decoding the text
-// first would miss some, since `%25` may be a percent sign's escape or three bytes of the value.
+internal fn Pattern.is_short(self) -> Bool { @exact.size < min_long_size }
+
+// A text, made ready to be searched. `decoded` is folded, and has one byte for each escape.
+internal type Searched { internal readonly text: Str, decoded: List<u8>, escapes: List<Size> }
+
+internal fn Searched.new(text: Str) -> Searched {
+  claim result.text == text
+
+  var decoded = List<u8>(), escapes = List<Size>(), at = 0
+  decoded.reserve(text.size)
+  while at < text.size {
+    if escape_at(text.bytes, at) is some(byte) {
+      decoded.push(fold(byte))
+      escapes.push(at)
+      at += 3
+    } else {
+      decoded.push(fold(text[at]))
+      at += 1
+    }
+  }
+
+  Searched { text, decoded, escapes }
+}
+
+// Returns whether any stretch of the text is a copy of the value. Trying each start would do, but
+// could take the two sizes multiplied, where a search of the decoded text takes their sum.
+internal fn Pattern.occurs_in(self, searched: Searched) -> Bool {
+  claim result == holds_copy(searched.text.bytes, @exact.bytes)
+
+  (text, value) = (searched.text.bytes, @exact.bytes)
+  if @is_short() { return not value.is_empty() and text.contains(value) }
+  if searched.decoded.contains(@folded) { return true }
+
+  // Decoding hides a copy that has an escape's percent sign as its own, or begins at its digits.
+  if @has_percent and not searched.escapes.is_empty() {
+    for start in 0..text.size {
+      if is_spelled_at(text, start, value) { return true }
+    }
+  }
+
+  searched.escapes.any(
+    at => is_spelled_at(text, at + 1, value) or is_spelled_at(text, at + 2, value)
+  )
+}
+
+fn is_spelled_at(text: [u8], start: Size, value: [u8]) -> Bool {
+  spelling_end(text, start, value) is not none
+}
+
+// Returns where the longest spelling of the value that begins at `start` ends. There may be
+// several, since `%25` may be a percent sign's escape or three bytes of the value.
 fn spelling_end(text: [u8], start: Size, value: [u8]) -> Int? {
   claim every end in 0..=text.size {
     if spells(text, start, end, value, 0) { result is some(furthest) and end <= furthest }

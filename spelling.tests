@@ -1,4 +1,4 @@
-fn is_in(text: Str, value: Str) -> Bool { has_copy(text.bytes, value.bytes) }
+fn is_in(text: Str, value: Str) -> Bool { Pattern.new(value).occurs_in(Searched.new(text)) }
 
 test is_in {
   "to ANN@Example.com.", "ann@example.com"     => true

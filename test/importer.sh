@@ -81,6 +81,17 @@ run 'long = "x".repeat(10_000_000)
     ])'
 test "$(tr -cd x < lines.log | wc -c)" -eq 10000000
 
+# Nor does a long value that nearly matches everywhere slow the search, with an escape or without.
+run 'half = "x".repeat(100_000)
+    long = "x".repeat(5_000_000)
+    pseudolog.info(session, "sent", [
+      field.text("clean", long),
+      field.text("escaped", "%20{long}"),
+      field.text("repeat", "{long}%59{half}"),
+      field.personal("name", pseudolog.wrap("{half}y{half}")),
+    ])'
+test "$(tr -cd x < lines.log | wc -c)" -eq 10000000
+
 # A million names can be declared, and an importer can catch the failure for a bad one after them.
 run 'names = List.filled_by(1_000_000, n => "name{n}") + ["email,address"]
     _ = pseudolog.new(1h, names[..1_000_000].map(name => name[..]))

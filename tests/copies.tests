@@ -1,0 +1,118 @@
+// Compares lines with a plain reading of the rules for copies, on generated values and texts.
+
+import clock { FakeClock }
+import json { Json }
+import logging
+import pseudolog { Field, Logger, Personal, wrap }
+import random
+import system { FakeLog }
+import pseudolog/field
+
+with Log = FakeLog.new(), Clock = FakeClock { frozen: true }, Logger = pseudolog.new(1h, [])
+
+data Written { note: Text }
+Written is Json
+
+// Returns what a line has for its field `note`.
+fn written(session: Personal, fields: [Field]) -> Text {
+  with Log = logging.JsonLogger.new() { pseudolog.info(session, "seen", fields) }
+  json.decode<Written>(Log.lines.pop() else panic("nothing was logged")).note
+}
+
+fn pseudonym(id: Str, value: Str) -> Text {
+  written(wrap(id), [field.personal("note", wrap(value))])
+}
+
+fn bytes_like(byte: u8) -> List<u8> {
+  if byte is ' ' | '+' { return [' ', '+'] }
+  if byte.is_letter() { [byte, byte ^ 32] } else { [byte] }
+}
+
+fn is_spelling(stretch: [u8], value: [u8]) -> Bool {
+  byte = value.first() else return stretch.is_empty()
+  bytes_like(byte).any(like => {
+    (stretch.first() == like and is_spelling(stretch[1..], value[1..]))
+      or (stretch.starts_with_no_case_ascii("%{like.hex(2)}")
+        and is_spelling(stretch[3..], value[1..]))
+  })
+}
+
+fn is_copy(stretch: [u8], value: Str) -> Bool {
+  if value.size >= 6 {
+    is_spelling(stretch, value.bytes)
+  } else {
+    value != "" and stretch == value.bytes
+  }
+}
+
+data Stretch { start: Int, end: Int }
+
+fn copies_in(text: Str, values: [Text]) -> List<Stretch> {
+  var copies = List<Stretch>()
+  for start in 0..text.size {
+    for end in start..=text.size {
+      if values.any(value => is_copy(text.bytes[start..end], value)) {
+        copies.push(Stretch { start, end })
+      }
+    }
+  }
+
+  copies
+}
+
+// There are few pieces, and they combine into escapes, so that a text can often be read two ways.
+const pieces: List<Text> = ["a", "a", "A", "%", "25", "%25", "%61", "6", "1", "+", " ", "é"]
+
+fn draw_piece(edit rng: random.Rng) -> Text { pieces[rng.below(pieces.size)] }
+
+// Writes some of a value's characters in another way.
+fn respell(value: Str, edit rng: random.Rng) -> Text {
+  var spelled = ""
+  for character in value.chars {
+    plain = "{character}"
+    spelled.add(match rng.below(10) {
+      0 => plain.upper_ascii().replace(" ", "+")
+      1 => plain.lower_ascii().replace("+", " ")
+      2 => plain.bytes.map(byte => "%{byte.hex(2)}").join("")
+      3 => plain.upper_ascii().bytes.map(byte => "%{byte.hex(2).upper_ascii()}").join("")
+      else => plain
+    })
+  }
+
+  spelled
+}
+
+// The values are cut from one text, so that their copies often overlap, nest or coincide.
+fn draw_values(edit rng: random.Rng) -> List<Text> {
+  source = List.filled_by(10, _ => draw_piece(edit rng))
+  List.filled_by(3, _ => {
+    value = source[rng.below(4)..].first_items(rng.below(9)).join("")
+    if rng.below(4) == 0 { respell(value, edit rng) } else { value }
+  })
+}
+
+fn draw_text(values: [Text], edit rng: random.Rng) -> Text {
+  List
+    .filled_by(rng.below(5), _ => {
+      value = values[rng.below(values.size)]
+      match rng.below(6) {
+        0 => value
+        1 | 2 => respell(value, edit rng)
+        3 => respell(value.last_bytes(rng.below(8)), edit rng)
+        else => draw_piece(edit rng)
+      }
+    })
+    .join("")
+}
+
+test "an ordinary text is replaced just when it holds a copy" (seed: u64) {
+  var rng = random.new(seed)
+  for _ in 0..10 {
+    values = draw_values(edit rng)
+    text = draw_text(values, edit rng)
+    id = values[0]
+    wrapped = values[1..].map(value => field.personal("value", wrap(value)))
+    expected = if copies_in(text, values).is_empty() { text } else { pseudonym(id, text) }
+    expect written(wrap(id), [field.text("note", text)] + wrapped) == expected
+  }
+}
