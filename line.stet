@@ -82,7 +82,7 @@ internal fn write(
   // A session can outlast a period, so its real id would link its pseudonyms across periods.
   masked_session = mask(session, session, stamp.secret)
   names = entries.map(entry => written_name(entry.name))
-  hidden = wrapped_values(entries)
+  hidden = hidden_values(session, entries)
   values = entries.map(entry => written_value(entry.value, session, hidden, stamp.secret))
   var fields: List<LogField> = [
     LogField.text("at", time),
@@ -113,8 +113,10 @@ fn written_name(name: LogLine) -> LogLine {
 }
 
 // These are gathered once for a line, since each of its ordinary values is searched for them.
-fn wrapped_values(entries: [Entry]) -> List<Personal> {
-  entries.filter_map(entry => if entry.value is :wrapped(value) { some(value) } else { none })
+fn hidden_values(session: Personal, entries: [Entry]) -> List<Personal> {
+  wrapped =
+    entries.filter_map(entry => if entry.value is :wrapped(value) { some(value) } else { none })
+  [session] + session.guarded + wrapped
 }
 
 // An ordinary value that repeats a wrapped one, as an error message might, is replaced whole.
@@ -124,8 +126,7 @@ fn written_value(value: Value, session: Personal, hidden: [Personal], secret: Se
   claim match value {
     :wrapped(wrapped) =>
       result is :text(text) and is_mask(text, wrapped.contents(), session, secret)
-    :plain(plain) => if session.is_found_in(plain.as_read())
-        or any each in hidden { each.is_found_in(plain.as_read()) } {
+    :plain(plain) => if any each in hidden { each.is_found_in(plain.as_read()) } {
       result is :text(text) and is_mask(text, plain.as_read(), session, secret)
     } else {
       result == plain
@@ -137,7 +138,7 @@ fn written_value(value: Value, session: Personal, hidden: [Personal], secret: Se
     :plain(plain) => {
       text = plain.to_text()
       searched = Searched.new(text)
-      is_repeat = session.occurs_in(searched) or hidden.any(wrapped => wrapped.occurs_in(searched))
+      is_repeat = hidden.any(wrapped => wrapped.occurs_in(searched))
       if is_repeat { :text(mask(Personal.wrap(text), session, secret)) } else { plain }
     }
   }
@@ -179,6 +180,7 @@ spec fn is_mask(text: Str, value: [u8], session: Personal, secret: Secret?) -> B
 
 spec fn repeats_wrapped(text: [u8], session: Personal, entries: [Entry]) -> Bool {
   session.is_found_in(text)
+    or any value in session.guarded { value.is_found_in(text) }
     or any entry in entries { entry.value is :wrapped(value) and value.is_found_in(text) }
 }
 

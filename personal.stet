@@ -7,12 +7,31 @@ import ./spelling { Pattern, Searched, holds_copy }
 sealed Hidden from host to host
 
 // A personal value, which can be stored, copied and passed on, but not read, printed or compared.
-pub type Personal { hidden: Frozen<Hidden<Pattern>> }
+// `guarded` only counts where it's given as a line's session.
+pub type Personal {
+  hidden: Frozen<Hidden<Pattern>>,
+  internal readonly guarded: List<Personal> = [],
+}
 
 internal fn Personal.wrap(take text: Text) -> Personal {
-  claim result.contents() == old text.bytes
+  claim result.contents() == old text.bytes and result.guarded.is_empty()
 
   Personal { hidden: Frozen.of(Hidden(Pattern.new(text))) }
+}
+
+// What a value guards is left behind, or sessions could nest without limit.
+internal fn Personal.guard(edit self, values: [Personal]) {
+  claim @is_guarding(old self, values)
+
+  @guarded.append(values.map(value => Personal { hidden: value.hidden }))
+}
+
+// It has the same id as `earlier`, and guards what that did and then the values, in order.
+internal spec fn Personal.is_guarding(self, earlier: Personal, values: [Personal]) -> Bool {
+  expected = earlier.guarded + values
+  @contents() == earlier.contents()
+    and @guarded.size == expected.size
+    and every at, value in expected { @guarded[at].contents() == value.contents() }
 }
 
 fn Personal.bytes(self) -> [u8] { reveal @hidden.exact.bytes }

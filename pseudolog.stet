@@ -20,9 +20,18 @@ pub type Level = system.LogLevel
 
 // Call this where a personal value enters the program. There's no way to unwrap one.
 pub fn wrap(take value: Text) -> Personal {
-  claim result.contents() == old value.bytes
+  claim result.contents() == old value.bytes and result.guarded.is_empty()
 
   Personal.wrap(value)
+}
+
+// Returns a session that also guards the values. Each line that's logged with it is searched for
+// them, as it is for its own wrapped fields. The session that was given stays as it was.
+pub fn guard(take session: Personal, values: [Personal]) -> Personal {
+  claim result.is_guarding(old session, values)
+
+  session.guard(values)
+  session
 }
 
 // Provide this once, around all of the program's tasks and cores, so that they share its secrets.
@@ -141,7 +150,8 @@ internal fn State.forget_ended(edit self) -> Duration uses Clock {
   @keyring.rotation - now.micros().floor_mod(@keyring.rotation.micros()) * 1us
 }
 
-// Writes one line to the standard log. `session` is the wrapped id of the customer's session.
+// Writes one line to the standard log. `session` is the wrapped id of the customer's session, or
+// what `guard` returned for it.
 pub fn log(level: Level, session: Personal, message: Literal, fields: [Field] = []) fails Unwrapped
     uses Log, Logger {
   claim last Logger.declared_names returned declared

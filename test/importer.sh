@@ -49,6 +49,11 @@ run 'Inbox.put(email)
     pseudolog.info(session, "sent", [field.personal("to", Inbox.next() else panic("lost"))])'
 grep -q '^info: sent .* to="p_[a-z]\{16\}"$' lines.log
 
+# So can a session that guards one.
+run 'Inbox.put(pseudolog.guard(session, [email]))
+    pseudolog.info(Inbox.next() else panic("lost"), "sent", [field.text("to", "ann@example.com")])'
+grep -q '^info: sent .* to="p_[a-z]\{16\}"$' lines.log
+
 # A very large line. Each of its 3,000 ordinary values is searched for 3,000 wrapped ones.
 run 'pseudolog.info(session, "sent", [field.list("to", List.filled_by(3000, n => [
       field.personal("email", pseudolog.wrap("user{n}@example.com")),
@@ -109,6 +114,9 @@ refuse not-public 'Log.line("{email.occurs_in("ann@example.com")}")'
 refuse not-public '_ = pseudolog.Logger.stamp()'
 refuse private-field 'Log.line("{pseudolog.new(1h, []).keyring.secrets.size}")'
 refuse not-listed 'Log.line("{field.entries_of([field.personal("to", email)]).size}")'
+refuse interpolation-type 'Log.line("{pseudolog.guard(session, [email])}")'
+refuse not-comparable 'Log.line("{pseudolog.guard(session, [email]) == session}")'
+refuse private-field 'Log.line("{pseudolog.guard(session, [email]).guarded.size}")'
 
 # Nor can it guess one by putting it in a set, or by comparing what holds it.
 refuse unmet-trait 'Log.line("{Set.of([email, session]).size}")'

@@ -85,7 +85,7 @@ fn respell(value: Str, edit rng: random.Rng) -> Text {
 // The values are cut from one text, so that their copies often overlap, nest or coincide.
 fn draw_values(edit rng: random.Rng) -> List<Text> {
   source = List.filled_by(10, _ => draw_piece(edit rng))
-  List.filled_by(3, _ => {
+  List.filled_by(5, _ => {
     value = source[rng.below(4)..].first_items(rng.below(9)).join("")
     if rng.below(4) == 0 { respell(value, edit rng) } else { value }
   })
@@ -111,8 +111,9 @@ test "an ordinary text is replaced just when it holds a copy" (seed: u64) {
     values = draw_values(edit rng)
     text = draw_text(values, edit rng)
     id = values[0]
-    wrapped = values[1..].map(value => field.personal("value", wrap(value)))
+    session = pseudolog.guard(wrap(id), [wrap(values[1]), wrap(values[2])])
+    wrapped = values[3..].map(value => field.personal("value", wrap(value)))
     expected = if copies_in(text, values).is_empty() { text } else { pseudonym(id, text) }
-    expect written(wrap(id), [field.text("note", text)] + wrapped) == expected
+    expect written(session, [field.text("note", text)] + wrapped) == expected
   }
 }
