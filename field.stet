@@ -27,6 +27,16 @@ pub fn text(name: Literal, take value: Text) -> Field {
   single(name, :plain(:text(value)))
 }
 
+// Text from another system, such as an error. It's written with a pseudonym in place of each copy
+// of a wrapped or guarded value, where an ordinary text would be replaced whole.
+pub fn excerpt(name: Literal, take value: Text) -> Field {
+  claim result.is_single(name)
+    and result.entries[0].value is :plain(:excerpt(kept))
+    and kept == old value
+
+  single(name, :plain(:excerpt(value)))
+}
+
 pub fn number(name: Literal, value: Int) -> Field {
   claim result.is_single(name)
     and result.entries[0].value is :plain(:number(kept))

@@ -1,12 +1,13 @@
 // Turns a line's entries into a log record, with a pseudonym in place of each wrapped value.
 
 import system { LogField, LogLevel, LogRecord, LogValue }
+import ./excerpt { replace_copies }
 import ./keyring { Secret }
 import ./name_path { NamePath }
 import ./personal { Personal, is_pseudonym, is_pseudonym_of }
 import ./spelling { Searched }
 
-internal type Plain = text(Text) | number(Int)
+internal type Plain = text(Text) | number(Int) | excerpt(Text)
 internal type Value = wrapped(Personal) | plain(Plain)
 
 // `name` is what's written, such as `Copies.0.to`. `path` is what's matched against the names that
@@ -135,6 +136,7 @@ fn written_value(value: Value, session: Personal, hidden: [Personal], secret: Se
 
   match value {
     :wrapped(wrapped) => :text(mask(wrapped, session, secret))
+    :plain(:excerpt(text)) => :text(written_excerpt(text, session, hidden, secret))
     :plain(plain) => {
       text = plain.to_text()
       searched = Searched.new(text)
@@ -144,9 +146,16 @@ fn written_value(value: Value, session: Personal, hidden: [Personal], secret: Se
   }
 }
 
+fn written_excerpt(text: Str, session: Personal, hidden: [Personal], secret: Secret?) -> Text {
+  searched = Searched.new(text)
+  found = hidden.filter(value => value.occurs_in(searched))
+  masks = found.map(value => mask(value, session, secret))
+  replace_copies(searched, found, masks) else mask(Personal.wrap(text), session, secret)
+}
+
 fn Plain.to_text(self) -> Text {
   match self {
-    :text(text) => text
+    :text(text) | :excerpt(text) => text
     :number(number) => "{number}"
   }
 }
@@ -161,7 +170,7 @@ fn log_field(name: LogLine, value: Plain) -> LogField {
   claim result.name == name and is_unchanged(result.value, value)
 
   match value {
-    :text(text) => LogField.text(name, text)
+    :text(text) | :excerpt(text) => LogField.text(name, text)
     :number(number) => LogField.number(name, number)
   }
 }
@@ -187,14 +196,14 @@ spec fn repeats_wrapped(text: [u8], session: Personal, entries: [Entry]) -> Bool
 // What a reader of the log would see, if the value were written as it is.
 spec fn Plain.as_read(self) -> [u8] {
   match self {
-    :text(text) => text.bytes
+    :text(text) | :excerpt(text) => text.bytes
     :number(number) => signed_decimal(number)
   }
 }
 
 spec fn is_unchanged(written: LogValue, plain: Plain) -> Bool {
   match plain {
-    :text(given) => written is :text(text) and text == given
+    :text(given) | :excerpt(given) => written is :text(text) and text == given
     :number(given) => written is :number(number) and number == given
   }
 }

@@ -39,12 +39,19 @@ fn Personal.bytes(self) -> [u8] { reveal @hidden.exact.bytes }
 // What was wrapped. Only claims can call this.
 internal spec fn Personal.contents(self) -> [u8] { @bytes() }
 
-// This stays inside the package, since a caller could use it to guess a value.
+// These four stay inside the package, since a caller could use them to guess a value.
 internal fn Personal.occurs_in(self, searched: Searched) -> Bool {
   claim result == @is_found_in(searched.text.bytes)
 
   reveal @hidden.occurs_in(searched)
 }
+
+internal fn Personal.copy_end(self, searched: Searched, start: Size) -> Int? {
+  reveal @hidden.copy_end(searched, start)
+}
+
+internal fn Personal.is_short(self) -> Bool { reveal @hidden.is_short() }
+internal fn Personal.equals(self, bytes: [u8]) -> Bool { @bytes() == bytes }
 
 internal spec fn Personal.is_found_in(self, text: [u8]) -> Bool { holds_copy(text, @contents()) }
 

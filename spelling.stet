@@ -58,6 +58,13 @@ internal fn Pattern.occurs_in(self, searched: Searched) -> Bool {
   )
 }
 
+// Returns where the longest copy that begins at `start` ends.
+internal fn Pattern.copy_end(self, searched: Searched, start: Size) -> Int? {
+  (text, value) = (searched.text.bytes, @exact.bytes)
+  if not @is_short() { return spelling_end(text, start, value) }
+  if not value.is_empty() and text[start..].starts_with(value) { start + value.size } else { none }
+}
+
 fn is_spelled_at(text: [u8], start: Size, value: [u8]) -> Bool {
   spelling_end(text, start, value) is not none
 }

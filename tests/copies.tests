@@ -60,6 +60,30 @@ fn copies_in(text: Str, values: [Text]) -> List<Stretch> {
   copies
 }
 
+fn is_inside(inner: Stretch, outer: Stretch) -> Bool {
+  inner != outer and outer.start <= inner.start and inner.end <= outer.end
+}
+
+fn expected_excerpt(text: Str, values: [Text]) -> Text {
+  id = values[0]
+  copies = copies_in(text, values)
+  remaining = copies.filter(inner => not copies.any(outer => is_inside(inner, outer)))
+  if remaining.any(a => remaining.any(b => a != b and a.start < b.end and b.start < a.end)) {
+    return pseudonym(id, text)
+  }
+
+  var expected = copy text
+  for found in remaining.reversed() {
+    stretch = text[found.start..found.end]
+    copied = values.filter(value => is_copy(stretch.bytes, value))
+    if copied.any(value => value.size < 6) { return pseudonym(id, text) }
+    value = if copied.has(stretch) { stretch } else { copied[0] }
+    expected.replace_range(found.start, found.end, pseudonym(id, value))
+  }
+
+  expected
+}
+
 // There are few pieces, and they combine into escapes, so that a text can often be read two ways.
 const pieces: List<Text> = ["a", "a", "A", "%", "25", "%25", "%61", "6", "1", "+", " ", "é"]
 
@@ -105,7 +129,7 @@ fn draw_text(values: [Text], edit rng: random.Rng) -> Text {
     .join("")
 }
 
-test "an ordinary text is replaced just when it holds a copy" (seed: u64) {
+test "an ordinary text and an excerpt are written as the rules say" (seed: u64) {
   var rng = random.new(seed)
   for _ in 0..10 {
     values = draw_values(edit rng)
@@ -115,5 +139,12 @@ test "an ordinary text is replaced just when it holds a copy" (seed: u64) {
     wrapped = values[3..].map(value => field.personal("value", wrap(value)))
     expected = if copies_in(text, values).is_empty() { text } else { pseudonym(id, text) }
     expect written(session, [field.text("note", text)] + wrapped) == expected
+    excerpt = written(session, [field.excerpt("note", text)] + wrapped)
+    expect excerpt == expected_excerpt(text, values)
+
+    // However the rules apply, a reader finds no value around the pseudonyms.
+    for at, part in excerpt.split_text("p_") {
+      expect copies_in(if at == 0 { part } else { part[16..] }, values).is_empty()
+    }
   }
 }
