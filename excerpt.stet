@@ -1,7 +1,7 @@
 // Replaces the copies in an excerpt, and leaves the words around them.
 
 import ./personal { Personal }
-import ./spelling { Searched }
+import ./spelling { Scan, Searched }
 
 // The text from `start` to `end` is a copy of the value at `position` in a list.
 internal data Stretch { start: Int, end: Int, position: Int }
@@ -17,9 +17,9 @@ internal fn replace_copies(searched: Searched, values: [Personal], masks: [Text]
 // Returns the copies that aren't inside a longer one, in order. It's none if two overlap, since one
 // would have to be cut, or if one is short, since the letters around it would give it away.
 fn remaining_copies(searched: Searched, values: [Personal]) -> List<Stretch>? {
-  var copies = List<Stretch>(), covered = 0
+  var copies = List<Stretch>(), covered = 0, scans = List.filled(values.size, Scan.new())
   for start in 0..searched.text.size {
-    found = longest_copy(searched, start, values) else continue
+    found = longest_copy(searched, start, values, edit scans) else continue
     if found.end <= covered { continue }
     if start < covered or values[found.position].is_short() { return none }
     copies.push(found)
@@ -30,10 +30,15 @@ fn remaining_copies(searched: Searched, values: [Personal]) -> List<Stretch>? {
 }
 
 // Of the values that have the longest copy, it takes one that equals it, or else the first.
-fn longest_copy(searched: Searched, start: Size, values: [Personal]) -> Stretch? {
+fn longest_copy(
+  searched: Searched,
+  start: Size,
+  values: [Personal],
+  edit scans: [Scan],
+) -> Stretch? {
   var best: Stretch? = none
   for position, value in values {
-    end = value.copy_end(searched, start) else continue
+    end = value.copy_end(searched, edit scans[position]) else continue
     is_better = match best {
       some(earlier) =>
         end > earlier.end or (end == earlier.end and value.equals(searched.text.bytes[start..end]))

@@ -1,7 +1,7 @@
 // The only module that can read a wrapped value, so keep it small.
 
 import ./keyring { Secret }
-import ./spelling { Pattern, Searched, holds_copy }
+import ./spelling { Pattern, Scan, Searched, holds_copy }
 
 // A seal may cross any port, because a program's own queues and session stores are ports.
 sealed Hidden from host to host
@@ -46,8 +46,8 @@ internal fn Personal.occurs_in(self, searched: Searched) -> Bool {
   reveal @hidden.occurs_in(searched)
 }
 
-internal fn Personal.copy_end(self, searched: Searched, start: Size) -> Int? {
-  reveal @hidden.copy_end(searched, start)
+internal fn Personal.copy_end(self, searched: Searched, edit scan: Scan) -> Int? {
+  reveal @hidden.copy_end(searched, edit scan)
 }
 
 internal fn Personal.is_short(self) -> Bool { reveal @hidden.is_short() }

@@ -46,23 +46,60 @@ internal fn Pattern.occurs_in(self, searched: Searched) -> Bool {
   if @is_short() { return not value.is_empty() and text.contains(value) }
   if searched.decoded.contains(@folded) { return true }
 
-  // Decoding hides a copy that has an escape's percent sign as its own, or begins at its digits.
-  if @has_percent and not searched.escapes.is_empty() {
+  if @may_hold_escape(searched) {
     for start in 0..text.size {
       if is_spelled_at(text, start, value) { return true }
     }
   }
 
+  // Decoding also hides a copy that begins at one of an escape's digits.
   searched.escapes.any(
     at => is_spelled_at(text, at + 1, value) or is_spelled_at(text, at + 2, value)
   )
 }
 
-// Returns where the longest copy that begins at `start` ends.
-internal fn Pattern.copy_end(self, searched: Searched, start: Size) -> Int? {
+// How far a search for one value has got. `start` is in the text, and `index` is the same place in
+// the decoded text, where the value doesn't appear again before `next_match`.
+internal type Scan { internal readonly start: Size, index: Size, next_match: Int }
+
+internal fn Scan.new() -> Scan { Scan { start: 0, index: 0, next_match: -1 } }
+
+// Returns where the longest copy that begins at the scan's start ends, and moves on by one byte.
+internal fn Pattern.copy_end(self, searched: Searched, edit scan: Scan) -> Int? {
   (text, value) = (searched.text.bytes, @exact.bytes)
-  if not @is_short() { return spelling_end(text, start, value) }
-  if not value.is_empty() and text[start..].starts_with(value) { start + value.size } else { none }
+  (start, index) = (scan.start, scan.index)
+  is_digit = is_escape_digit(text, start)
+  scan.start += 1
+  if not is_digit { scan.index += 1 }
+
+  if @is_short() {
+    return if not value.is_empty() and text[start..].starts_with(value) {
+      start + value.size
+    } else {
+      none
+    }
+  }
+
+  if not is_digit and not @may_hold_escape(searched) {
+    if scan.next_match < index {
+      rest = searched.decoded[index..]
+      scan.next_match = index + (rest.find_bytes(@folded) else rest.size)
+    }
+
+    if scan.next_match > index { return none }
+  }
+
+  spelling_end(text, start, value)
+}
+
+// One of the text's escapes might be part of the value, which decoding would hide.
+fn Pattern.may_hold_escape(self, searched: Searched) -> Bool {
+  @has_percent and not searched.escapes.is_empty()
+}
+
+fn is_escape_digit(text: [u8], at: Size) -> Bool {
+  (at >= 1 and escape_at(text, at - 1) is not none)
+    or (at >= 2 and escape_at(text, at - 2) is not none)
 }
 
 fn is_spelled_at(text: [u8], start: Size, value: [u8]) -> Bool {

@@ -69,7 +69,8 @@ test "$(grep -o ' n=' lines.log | wc -l)" -eq 300000
 # Whatever kind of field a line has many of, flat or nested, and with a few of the other kinds at
 # either end, its time is in proportion to its size.
 for many in 'field.number("n", n)' 'field.text("n", "item {n}")' \
-    'field.text("n", "{n} ann@example.com")' 'field.personal("n", pseudolog.wrap("user {n}"))'; do
+    'field.text("n", "{n} ann@example.com")' 'field.excerpt("n", "{n} ann@example.com")' \
+    'field.personal("n", pseudolog.wrap("user {n}"))'; do
   run 'few = [field.personal("email", email), field.text("plan", "team")]
     many = List.filled_by(200_000, n => '"$many"')
     pseudolog.info(session, "sent", many + few)
@@ -96,6 +97,28 @@ run 'half = "x".repeat(100_000)
       field.personal("name", pseudolog.wrap("{half}y{half}")),
     ])'
 test "$(tr -cd x < lines.log | wc -c)" -eq 10000000
+
+# An excerpt of 11 MB has all of its 300,000 copies replaced, with 1,000 more values guarded.
+run 'others = List.filled_by(1000, n => pseudolog.wrap("user{n}@example.com"))
+    reply = "550 no such mailbox ANN%40example.com; ".repeat(300_000)
+    pseudolog.info(pseudolog.guard(session, others + [email]), "sent", [
+      field.excerpt("reply", reply),
+    ])'
+test "$(grep -o '550 no such mailbox p_[a-z]\{16\}; ' lines.log | wc -l)" -eq 300000
+
+# A long value that repeats itself doesn't slow an excerpt, whether or not its copies overlap.
+run 'long = "x".repeat(1_000_000)
+    pseudolog.info(pseudolog.guard(session, [pseudolog.wrap(long)]), "sent", [
+      field.excerpt("apart", "{long} is %22{long}%22, not {long[1..]}."),
+      field.excerpt("overlapping", long.repeat(5)),
+    ])'
+grep -q ' apart="p_[a-z]* is %22p_[a-z]*%22, not x*\." overlapping="p_[a-z]*"$' lines.log
+
+# A million values can be attached one at a time.
+run 'var guarding = session
+    for n in 0..1_000_000 { guarding = pseudolog.guard(guarding, [pseudolog.wrap("{n}@example.com")]) }
+    pseudolog.info(guarding, "sent", [field.excerpt("reply", "to 999999@example.com")])'
+grep -q ' reply="to p_[a-z]\{16\}"$' lines.log
 
 # A million names can be declared, and an importer can catch the failure for a bad one after them.
 run 'names = List.filled_by(1_000_000, n => "name{n}") + ["email,address"]
