@@ -1,7 +1,9 @@
 // Replaces the copies in an excerpt, and leaves the words around them.
 
+part proofs/excerpt
+
 import ./personal { Personal }
-import ./spelling { Scan, Searched }
+import ./spelling { Scan, Searched, copy_in_part, is_copy }
 
 // The text from `start` to `end` is a copy of the value at `position` in a list.
 internal data Stretch { start: Int, end: Int, position: Int }
@@ -11,16 +13,39 @@ internal data Stretch { start: Int, end: Int, position: Int }
 internal fn replace_copies(searched: Searched, values: [Personal], masks: [Text]) -> Text? {
   require masks.size == values.size
 
+  claim (result is none) == must_go_whole(searched.text.bytes, values)
+  claim if result is some(written) {
+    is_replaced(written.bytes, searched.text.bytes, values, masks)
+  }
+
   splice(searched.text, try remaining_copies(searched, values), masks)
 }
 
 // Returns the copies that aren't inside a longer one, in order. It's none if two overlap, since one
 // would have to be cut, or if one is short, since the letters around it would give it away.
 fn remaining_copies(searched: Searched, values: [Personal]) -> List<Stretch>? {
+  spec text = searched.text.bytes
+
+  claim (result is none) == must_go_whole(text, values)
+  claim if result is some(copies) {
+    are_replaceable(copies, text, values) and cover(copies, text, text.size, values)
+  }
+
   var copies = List<Stretch>(), covered = 0, scans = List.filled(values.size, Scan.new())
   for start in 0..searched.text.size {
+    invariant are_scans(scans, searched, start, values)
+    invariant are_replaceable(copies, text, values) and cover(copies, text, start, values)
+    invariant if copies.last() is some(last) {
+      covered == last.end and last.start < start
+    } else {
+      covered == 0
+    }
+
+    invariant every each in copies { each.end <= covered and each.start < start }
+
     found = longest_copy(searched, start, values, edit scans) else continue
     if found.end <= covered { continue }
+    prove remains(text, start, found.end, values)
     if start < covered or values[found.position].is_short() { return none }
     copies.push(found)
     covered = found.end
@@ -36,8 +61,35 @@ fn longest_copy(
   values: [Personal],
   edit scans: [Scan],
 ) -> Stretch? {
+  spec text = searched.text.bytes
+
+  proved require start < text.size and are_scans(scans, searched, start, values)
+
+  claim are_scans(scans, searched, start + 1, values)
+  claim if result is some(found) { found.start == start and is_taken(found, text, values) }
+  claim every end in 0..=text.size {
+    if is_any_copy(text, start, end, values) { result is some(found) and end <= found.end }
+  }
+
   var best: Stretch? = none
   for position, value in values {
+    invariant scans.size == values.size and every at, scan in scans {
+      scan.is_for(searched, values[at].contents())
+        and scan.start == if at < position { start + 1 } else { start }
+    }
+
+    invariant if best is some(found) {
+      found.start == start and is_taken(found, text, values[..position])
+    }
+
+    invariant every at in 0..position {
+      every end in 0..=text.size {
+        if is_copy(text, start, end, values[at].contents()) {
+          best is some(found) and end <= found.end
+        }
+      }
+    }
+
     end = value.copy_end(searched, edit scans[position]) else continue
     is_better = match best {
       some(earlier) =>
@@ -52,12 +104,138 @@ fn longest_copy(
 }
 
 fn splice(text: Str, copies: [Stretch], masks: [Text]) -> Text {
-  var spliced = "", done = 0
-  for found in copies {
-    spliced.add(text[done..found.start])
-    spliced.add(masks[found.position])
+  proved require are_apart(copies, text.size)
+    and every found in copies { 0 <= found.position < masks.size }
+
+  claim result.bytes == spliced(text.bytes, text.size, copies, masks)
+
+  var written = "", done = 0
+  for at, found in copies {
+    invariant done == if at == 0 { 0 } else { copies[at - 1].end }
+    invariant written.bytes == spliced(text.bytes, done, copies[..at], masks)
+
+    written.add(text[done..found.start])
+    written.add(masks[found.position])
     done = found.end
   }
 
-  spliced + text[done..]
+  written + text[done..]
+}
+
+// A copy that isn't inside a longer one is of a value under six bytes, or overlaps another such.
+internal spec fn must_go_whole(text: [u8], values: [Personal]) -> Bool {
+  any start in 0..text.size {
+    any end in 0..=text.size {
+      remains(text, start, end, values)
+        and (is_short_copy(text, start, end, values) or is_overlapped(text, start, end, values))
+    }
+  }
+}
+
+spec fn is_short_copy(text: [u8], start: Int, end: Int, values: [Personal]) -> Bool {
+  any value in values {
+    value.contents().size < 6 and is_copy(text, start, end, value.contents())
+  }
+}
+
+spec fn is_overlapped(text: [u8], start: Int, end: Int, values: [Personal]) -> Bool {
+  any other_start in start + 1..end {
+    any other_end in 0..=text.size { remains(text, other_start, other_end, values) }
+  }
+}
+
+// `written` is the text with a mask in place of some copies, which have every other copy inside
+// them.
+internal spec fn is_replaced(written: [u8], text: [u8], values: [Personal], masks: [Text]) -> Bool {
+  any copies: List<Stretch> {
+    are_replaceable(copies, text, values)
+      and cover(copies, text, text.size, values)
+      and written == spliced(text, text.size, copies, masks)
+  }
+}
+
+spec fn are_replaceable(copies: [Stretch], text: [u8], values: [Personal]) -> Bool {
+  are_apart(copies, text.size) and every found in copies {
+    remains(text, found.start, found.end, values)
+      and is_taken(found, text, values)
+      and values[found.position].contents().size >= 6
+  }
+}
+
+spec fn are_apart(copies: [Stretch], size: Int) -> Bool {
+  every at, found in copies {
+    0 <= found.start < found.end <= size
+      and every earlier in 0..at { copies[earlier].end <= found.start }
+  }
+}
+
+// Every copy that begins before `limit` is inside one of these.
+spec fn cover(copies: [Stretch], text: [u8], limit: Int, values: [Personal]) -> Bool {
+  every start in 0..limit {
+    every end in 0..=text.size {
+      if is_any_copy(text, start, end, values) {
+        any found in copies { found.start <= start and end <= found.end }
+      }
+    }
+  }
+}
+
+// The text up to `end`, with a mask in place of each of the copies.
+spec fn spliced(text: [u8], end: Int, copies: [Stretch], masks: [Text]) -> [u8] {
+  last = copies.last() else return text.slice(0, end) else []
+  spliced(text, last.start, copies[..copies.size - 1], masks)
+    + (masks.get(last.position) else "").bytes
+    + (text.slice(last.end, end) else [])
+}
+
+spec fn is_any_copy(text: [u8], start: Int, end: Int, values: [Personal]) -> Bool {
+  any value in values { is_copy(text, start, end, value.contents()) }
+}
+
+// It's a copy, and isn't inside a longer one.
+spec fn remains(text: [u8], start: Int, end: Int, values: [Personal]) -> Bool {
+  is_any_copy(text, start, end, values) and every outer_start in 0..=start {
+    every outer_end in end..=text.size {
+      if is_any_copy(text, outer_start, outer_end, values) {
+        outer_start == start and outer_end == end
+      }
+    }
+  }
+}
+
+// The stretch is a copy of its value. It equals that, or else it equals none and that's the first.
+spec fn is_taken(found: Stretch, text: [u8], values: [Personal]) -> Bool {
+  0 <= found.position < values.size
+    and is_copy(text, found.start, found.end, values[found.position].contents())
+    and (values[found.position].contents() == text[found.start..found.end]
+      or every position, value in values {
+        if is_copy(text, found.start, found.end, value.contents()) {
+          position >= found.position and value.contents() != text[found.start..found.end]
+        }
+      })
+}
+
+// `written` is made of masks and parts of the text, and none of those parts holds any of the
+// values.
+internal spec fn keeps_no_copy(
+  written: [u8],
+  text: [u8],
+  values: [Personal],
+  masks: [Text],
+) -> Bool {
+  any copies: List<Stretch> {
+    are_apart(copies, text.size)
+      and written == spliced(text, text.size, copies, masks)
+      and leave_no_copy(copies, text, values)
+  }
+}
+
+spec fn leave_no_copy(copies: [Stretch], text: [u8], values: [Personal]) -> Bool {
+  every from in 0..=text.size {
+    every to in from..=text.size {
+      if every found in copies { found.end <= from or to <= found.start } {
+        every value in values { not value.is_found_in(text[from..to]) }
+      }
+    }
+  }
 }

@@ -1,7 +1,9 @@
 // Turns a line's entries into a log record, with a pseudonym in place of each wrapped value.
 
 import system { LogField, LogLevel, LogRecord, LogValue }
-import ./excerpt { replace_copies }
+import ./excerpt {
+  is_replaced, keeps_no_copy, must_go_whole, replace_copies, replacing_keeps_no_copy,
+}
 import ./keyring { Secret }
 import ./name_path { NamePath }
 import ./personal { Personal, is_pseudonym, is_pseudonym_of }
@@ -30,6 +32,11 @@ internal fn write(
   session: Personal,
   entries: [Entry],
 ) uses Log {
+  // A copy of several values takes the first of these, unless it equals another.
+  spec searched_for = [session]
+    + session.guarded
+    + entries.filter_map(entry => if entry.value is :wrapped(value) { some(value) } else { none })
+
   claim Log.record.calls.size == 1
   claim never uses Log except [Log.record]
   claim before Log.record(record) { record.level == level and record.message == as_line(message) }
@@ -57,6 +64,8 @@ internal fn write(
         written = record.fields[3 + at].value
         match entry.value {
           :wrapped(value) => is_mask_of(written, value.contents(), session, stamp.secret)
+          :plain(:excerpt(given)) =>
+            written is :text(text) and is_excerpt(text, given, searched_for, session, stamp.secret)
           :plain(plain) => if repeats_wrapped(plain.as_read(), session, entries) {
             is_mask_of(written, plain.as_read(), session, stamp.secret)
           } else {
@@ -66,14 +75,27 @@ internal fn write(
       }
   }
 
-  // Whoever reads the log finds no wrapped value in the session or in any of the caller's fields.
+  // Whoever reads the log finds no wrapped or guarded value in the session or in any of the
+  // caller's fields, nor between an excerpt's masks.
   claim before Log.record(record) {
     every at in 2..record.fields.size {
       match record.fields[at].value {
         :text(text) | :line(text) => is_pseudonym(text)
           or text == "withheld"
           or not repeats_wrapped(text.bytes, session, entries)
+          or (at >= 3
+            and entries[at - 3].value is :plain(:excerpt(given))
+            and is_scrubbed(text, given, searched_for))
         :number(number) => not repeats_wrapped(signed_decimal(number), session, entries)
+      }
+    }
+  }
+
+  // What holds no copy is never changed.
+  claim before Log.record(record) {
+    every at, entry in entries {
+      if entry.value is :plain(plain) and not repeats_wrapped(plain.as_read(), session, entries) {
+        is_unchanged(record.fields[3 + at].value, plain)
       }
     }
   }
@@ -120,13 +142,18 @@ fn hidden_values(session: Personal, entries: [Entry]) -> List<Personal> {
   [session] + session.guarded + wrapped
 }
 
-// An ordinary value that repeats a wrapped one, as an error message might, is replaced whole.
-// Replacing just the match would let a reader work it out from the text around it, and refusing the
-// line would let a customer stay out of the log by choosing a one-letter name.
+// An ordinary value that repeats a wrapped one is replaced whole. Replacing just the match could
+// let a reader work it out from the text around it, so a caller has to ask for that with an
+// excerpt. Refusing the line would let a customer stay out of the log by choosing a one-letter
+// name.
 fn written_value(value: Value, session: Personal, hidden: [Personal], secret: Secret?) -> Plain {
   claim match value {
     :wrapped(wrapped) =>
       result is :text(text) and is_mask(text, wrapped.contents(), session, secret)
+    :plain(:excerpt(given)) => result is :text(text)
+      and is_excerpt(text, given, hidden, session, secret)
+      and (is_pseudonym(text) or text == "withheld" or is_scrubbed(text, given, hidden))
+      and (text == given or any each in hidden { each.is_found_in(given.bytes) })
     :plain(plain) => if any each in hidden { each.is_found_in(plain.as_read()) } {
       result is :text(text) and is_mask(text, plain.as_read(), session, secret)
     } else {
@@ -147,10 +174,17 @@ fn written_value(value: Value, session: Personal, hidden: [Personal], secret: Se
 }
 
 fn written_excerpt(text: Str, session: Personal, hidden: [Personal], secret: Secret?) -> Text {
+  claim is_excerpt(result, text, hidden, session, secret)
+  claim is_pseudonym(result) or result == "withheld" or is_scrubbed(result, text, hidden)
+  claim result == text or any value in hidden { value.is_found_in(text.bytes) }
+
   searched = Searched.new(text)
   found = hidden.filter(value => value.occurs_in(searched))
   masks = found.map(value => mask(value, session, secret))
-  replace_copies(searched, found, masks) else mask(Personal.wrap(text), session, secret)
+  written =
+    replace_copies(searched, found, masks) else return mask(Personal.wrap(text), session, secret)
+  proof replacing_keeps_no_copy(written.bytes, text.bytes, hidden, masks)
+  written
 }
 
 fn Plain.to_text(self) -> Text {
@@ -184,6 +218,30 @@ spec fn is_mask(text: Str, value: [u8], session: Personal, secret: Secret?) -> B
     some(current) =>
       is_pseudonym(text) and is_pseudonym_of(text.bytes, value, session.contents(), current)
     none => text == "withheld"
+  }
+}
+
+// An excerpt has a mask in place of each copy, unless the rules have it replaced whole.
+spec fn is_excerpt(
+  written: Str,
+  given: Str,
+  hidden: [Personal],
+  session: Personal,
+  secret: Secret?,
+) -> Bool {
+  found = hidden.filter(value => value.is_found_in(given.bytes))
+  if must_go_whole(given.bytes, found) { return is_mask(written, given.bytes, session, secret) }
+  any masks: List<Text> {
+    masks.size == found.size
+      and every at, value in found { is_mask(masks[at], value.contents(), session, secret) }
+      and is_replaced(written.bytes, given.bytes, found, masks)
+  }
+}
+
+spec fn is_scrubbed(written: Str, given: Str, hidden: [Personal]) -> Bool {
+  any masks: List<Text> {
+    masks.all(text => is_pseudonym(text) or text == "withheld")
+      and keeps_no_copy(written.bytes, given.bytes, hidden, masks)
   }
 }
 

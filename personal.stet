@@ -1,7 +1,7 @@
 // The only module that can read a wrapped value, so keep it small.
 
 import ./keyring { Secret }
-import ./spelling { Pattern, Scan, Searched, holds_copy }
+import ./spelling { Pattern, Scan, Searched, holds_copy, is_longest_copy }
 
 // A seal may cross any port, because a program's own queues and session stores are ports.
 sealed Hidden from host to host
@@ -47,6 +47,11 @@ internal fn Personal.occurs_in(self, searched: Searched) -> Bool {
 }
 
 internal fn Personal.copy_end(self, searched: Searched, edit scan: Scan) -> Int? {
+  proved require scan.start < searched.text.size and scan.is_for(searched, @contents())
+
+  claim scan.start == old scan.start + 1 and scan.is_for(searched, @contents())
+  claim is_longest_copy(result, searched.text.bytes, old scan.start, @contents())
+
   reveal @hidden.copy_end(searched, edit scan)
 }
 

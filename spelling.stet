@@ -1,5 +1,7 @@
 // Finds the copies of a value in a text. The copy of a long value may be spelled in other ways.
 
+part proofs/spelling
+
 // A value of fewer bytes is only found by its exact bytes, or the state OR would be in every error.
 const min_long_size = 6
 
@@ -17,6 +19,8 @@ internal fn Pattern.is_short(self) -> Bool { @exact.size < min_long_size }
 
 // A text, made ready to be searched. `decoded` is folded, and has one byte for each escape.
 internal type Searched { internal readonly text: Str, decoded: List<u8>, escapes: List<Size> }
+  claim is_decoding(@decoded, @text.bytes, @text.size)
+    and are_escapes(@escapes, @text.bytes, @text.size)
 
 internal fn Searched.new(text: Str) -> Searched {
   claim result.text == text
@@ -24,6 +28,10 @@ internal fn Searched.new(text: Str) -> Searched {
   var decoded = List<u8>(), escapes = List<Size>(), at = 0
   decoded.reserve(text.size)
   while at < text.size {
+    invariant 0 <= at <= text.size and not is_in_escape(text.bytes, at)
+    invariant is_decoding(decoded, text.bytes, at) and are_escapes(escapes, text.bytes, at)
+
+    proof index_after(text.bytes, at)
     if escape_at(text.bytes, at) is some(byte) {
       decoded.push(fold(byte))
       escapes.push(at)
@@ -43,11 +51,22 @@ internal fn Pattern.occurs_in(self, searched: Searched) -> Bool {
   claim result == holds_copy(searched.text.bytes, @exact.bytes)
 
   (text, value) = (searched.text.bytes, @exact.bytes)
-  if @is_short() { return not value.is_empty() and text.contains(value) }
+  if @is_short() {
+    prove if not value.is_empty() and text.find_bytes(value) is some(at) {
+      is_copy(text, at, at + value.size, value)
+    }
+
+    return not value.is_empty() and text.contains(value)
+  }
+
+  proof decoding_adds_no_copy(self, searched)
   if searched.decoded.contains(@folded) { return true }
+  proof decoding_keeps_copies(self, searched)
 
   if @may_hold_escape(searched) {
     for start in 0..text.size {
+      invariant every earlier in 0..start { not starts_spelling(text, earlier, value) }
+
       if is_spelled_at(text, start, value) { return true }
     }
   }
@@ -62,10 +81,20 @@ internal fn Pattern.occurs_in(self, searched: Searched) -> Bool {
 // the decoded text, where the value doesn't appear again before `next_match`.
 internal type Scan { internal readonly start: Size, index: Size, next_match: Int }
 
-internal fn Scan.new() -> Scan { Scan { start: 0, index: 0, next_match: -1 } }
+internal fn Scan.new() -> Scan {
+  claim result.is_new()
+
+  Scan { start: 0, index: 0, next_match: -1 }
+}
 
 // Returns where the longest copy that begins at the scan's start ends, and moves on by one byte.
 internal fn Pattern.copy_end(self, searched: Searched, edit scan: Scan) -> Int? {
+  proved require scan.start < searched.text.size and scan.is_for(searched, @exact.bytes)
+
+  claim scan.start == old scan.start + 1 and scan.is_for(searched, @exact.bytes)
+  claim is_longest_copy(result, searched.text.bytes, old scan.start, @exact.bytes)
+
+  proof decoding_keeps_copies(self, searched)
   (text, value) = (searched.text.bytes, @exact.bytes)
   (start, index) = (scan.start, scan.index)
   is_digit = is_escape_digit(text, start)
@@ -98,17 +127,23 @@ fn Pattern.may_hold_escape(self, searched: Searched) -> Bool {
 }
 
 fn is_escape_digit(text: [u8], at: Size) -> Bool {
+  claim result == is_in_escape(text, at)
+
   (at >= 1 and escape_at(text, at - 1) is not none)
     or (at >= 2 and escape_at(text, at - 2) is not none)
 }
 
 fn is_spelled_at(text: [u8], start: Size, value: [u8]) -> Bool {
+  claim result == starts_spelling(text, start, value)
+
   spelling_end(text, start, value) is not none
 }
 
 // Returns where the longest spelling of the value that begins at `start` ends. There may be
 // several, since `%25` may be a percent sign's escape or three bytes of the value.
 fn spelling_end(text: [u8], start: Size, value: [u8]) -> Int? {
+  require start <= text.size
+
   claim every end in 0..=text.size {
     if spells(text, start, end, value, 0) { result is some(furthest) and end <= furthest }
   }
@@ -118,6 +153,23 @@ fn spelling_end(text: [u8], start: Size, value: [u8]) -> Int? {
   // Where both readings fit, the escape is kept in `untried` until the other has been followed.
   var at: Int = start, done = 0, untried = List<(Int, Int)>(), furthest: Int? = none
   loop {
+    invariant 0 <= at <= text.size and 0 <= done <= value.size
+    invariant if furthest is some(end) { spells(text, start, end, value, 0) }
+    invariant leads_to_spelling(text, start, value, at, done)
+    invariant every other in untried {
+      0 <= other.0 <= text.size
+        and 0 <= other.1 <= value.size
+        and leads_to_spelling(text, start, value, other.0, other.1)
+    }
+
+    invariant every end in 0..=text.size {
+      if spells(text, start, end, value, 0) {
+        (furthest is some(found) and end <= found)
+          or spells(text, at, end, value, done)
+          or any other in untried { spells(text, other.0, end, value, other.1) }
+      }
+    }
+
     if done == value.size {
       furthest = max(furthest else at, at)
     } else if at < text.size {
@@ -146,6 +198,9 @@ fn fold(byte: u8) -> u8 {
 
 // Returns the byte that's written as `%XX` at a position.
 fn escape_at(text: [u8], at: Size) -> u8? {
+  claim (result is not none) == is_escape(text, at)
+  claim if result is some(byte) { byte == escaped_byte(text, at) }
+
   if at + 3 > text.size or text[at] != '%' { return none }
   u8(16 * (try text[at + 1].to_digit(16)) + (try text[at + 2].to_digit(16)))
 }
@@ -156,8 +211,18 @@ internal spec fn holds_copy(text: [u8], value: [u8]) -> Bool {
   }
 }
 
+// `found` is where the longest copy that begins at `start` ends, or none if no copy begins there.
+internal spec fn is_longest_copy(found: Int?, text: [u8], start: Int, value: [u8]) -> Bool {
+  (if found is some(longest) { is_copy(text, start, longest, value) } else { true })
+    and every end in 0..=text.size {
+      if is_copy(text, start, end, value) { found is some(longest) and end <= longest }
+    }
+}
+
 // The stretch of the text from `start` to `end` is a copy of the value.
 internal spec fn is_copy(text: [u8], start: Int, end: Int, value: [u8]) -> Bool {
+  claim if result { 0 <= start < end <= text.size and end - start >= value.size }
+
   if value.size >= 6 {
     spells(text, start, end, value, 0)
   } else {
@@ -168,13 +233,14 @@ internal spec fn is_copy(text: [u8], start: Int, end: Int, value: [u8]) -> Bool 
 // The stretch from `at` to `end` spells all but the first `done` bytes of the value. Each is
 // written as a byte that's like it, or as the escape of one.
 spec fn spells(text: [u8], at: Int, end: Int, value: [u8], done: Int) -> Bool {
+  claim if result { 0 <= at and at + value.size - done <= end <= text.size }
   decreases value.size - done
 
   if not (0 <= at <= end <= text.size and 0 <= done <= value.size) { return false }
   if done == value.size { return at == end }
   (at < end and is_alike(text[at], value[done]) and spells(text, at + 1, end, value, done + 1))
     or (is_escape(text, at)
-      and is_alike(16 * digit_of(text[at + 1]) + digit_of(text[at + 2]), value[done])
+      and is_alike(escaped_byte(text, at), value[done])
       and spells(text, at + 3, end, value, done + 1))
 }
 
@@ -184,6 +250,10 @@ spec fn is_escape(text: [u8], at: Int) -> Bool {
     and text[at] == '%'
     and digit_of(text[at + 1]) < 16
     and digit_of(text[at + 2]) < 16
+}
+
+spec fn escaped_byte(text: [u8], at: Int) -> Int {
+  if is_escape(text, at) { 16 * digit_of(text[at + 1]) + digit_of(text[at + 2]) } else { 0 }
 }
 
 // They're equal, or one letter in its two cases, or a plus sign and a space.
