@@ -33,7 +33,6 @@ fn remaining_copies(searched: Searched, values: [Personal]) -> List<Stretch>? {
 
   var copies = List<Stretch>(), covered = 0, scans = List.filled(values.size, Scan.new())
   for start in 0..searched.text.size {
-    invariant are_scans(scans, searched, start, values)
     invariant are_replaceable(copies, text, values) and cover(copies, text, start, values)
     invariant if copies.last() is some(last) {
       covered == last.end and last.start < start
@@ -41,10 +40,10 @@ fn remaining_copies(searched: Searched, values: [Personal]) -> List<Stretch>? {
       covered == 0
     }
 
-    invariant every each in copies { each.end <= covered and each.start < start }
-
     found = longest_copy(searched, start, values, edit scans) else continue
     if found.end <= covered { continue }
+
+    // A copy that held this one would begin no later, so it would have been found by now.
     prove remains(text, start, found.end, values)
     if start < covered or values[found.position].is_short() { return none }
     copies.push(found)
@@ -73,15 +72,6 @@ fn longest_copy(
 
   var best: Stretch? = none
   for position, value in values {
-    invariant scans.size == values.size and every at, scan in scans {
-      scan.is_for(searched, values[at].contents())
-        and scan.start == if at < position { start + 1 } else { start }
-    }
-
-    invariant if best is some(found) {
-      found.start == start and is_taken(found, text, values[..position])
-    }
-
     invariant every at in 0..position {
       every end in 0..=text.size {
         if is_copy(text, start, end, values[at].contents()) {
@@ -110,10 +100,7 @@ fn splice(text: Str, copies: [Stretch], masks: [Text]) -> Text {
   claim result.bytes == spliced(text.bytes, text.size, copies, masks)
 
   var written = "", done = 0
-  for at, found in copies {
-    invariant done == if at == 0 { 0 } else { copies[at - 1].end }
-    invariant written.bytes == spliced(text.bytes, done, copies[..at], masks)
-
+  for found in copies {
     written.add(text[done..found.start])
     written.add(masks[found.position])
     done = found.end

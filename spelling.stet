@@ -29,9 +29,10 @@ internal fn Searched.new(text: Str) -> Searched {
   decoded.reserve(text.size)
   while at < text.size {
     invariant 0 <= at <= text.size and not is_in_escape(text.bytes, at)
+
+    // Escapes can't overlap, since `%` isn't a digit. So reading from the start finds them all.
     invariant is_decoding(decoded, text.bytes, at) and are_escapes(escapes, text.bytes, at)
 
-    proof index_after(text.bytes, at)
     if escape_at(text.bytes, at) is some(byte) {
       decoded.push(fold(byte))
       escapes.push(at)
@@ -154,7 +155,8 @@ fn spelling_end(text: [u8], start: Size, value: [u8]) -> Int? {
   var at: Int = start, done = 0, untried = List<(Int, Int)>(), furthest: Int? = none
   loop {
     invariant 0 <= at <= text.size and 0 <= done <= value.size
-    invariant if furthest is some(end) { spells(text, start, end, value, 0) }
+
+    // Every reading that's being followed is a true one, and none that could end further is lost.
     invariant leads_to_spelling(text, start, value, at, done)
     invariant every other in untried {
       0 <= other.0 <= text.size

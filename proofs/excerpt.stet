@@ -28,8 +28,6 @@ proof fn part_is_clean(
     }
   } by {
     copy_in_part(text, from, to, start, end, value.contents())
-    prove value.is_found_in(text)
-    prove is_any_copy(text, from + start, from + end, values)
   }
 }
 

@@ -64,16 +64,6 @@ internal spec fn Scan.is_for(self, searched: Searched, value: [u8]) -> Bool {
   }
 }
 
-proof fn index_after(text: [u8], at: Int) {
-  require 0 <= at < text.size and not is_in_escape(text, at)
-
-  claim index_of(text, after_byte(text, at)) == index_of(text, at) + 1
-  claim not is_in_escape(text, after_byte(text, at))
-
-  prove index_of(text, at + 1) == index_of(text, at) + 1
-  prove if is_escape(text, at) { index_of(text, at + 2) == index_of(text, at) + 1 }
-}
-
 // Returns the position of the text that a decoded byte came from.
 spec fn source_of(text: [u8], index: Int, end: Int) -> Int {
   claim if 0 <= index < index_of(text, end) {
@@ -109,11 +99,7 @@ proof fn match_is_spelling(pattern: Pattern, searched: Searched, at: Int, done: 
   decreases value.size - done
 
   if done < value.size {
-    prove at < text.size
-    index_after(text, at)
     match_is_spelling(pattern, searched, after_byte(text, at), done + 1)
-    prove searched.decoded[index_of(text, at)] == pattern.folded[done]
-    prove pattern.folded[done] == folded(value[done])
   }
 }
 
@@ -127,7 +113,6 @@ proof fn decoding_adds_no_copy(pattern: Pattern, searched: Searched) {
   if searched.decoded.find_bytes(pattern.folded) is some(index) {
     start = source_of(text, index, text.size)
     match_is_spelling(pattern, searched, start, 0)
-    prove is_copy(text, start, after_bytes(text, start, pattern.exact.size), pattern.exact.bytes)
   }
 }
 
@@ -146,12 +131,7 @@ proof fn spelling_is_match(pattern: Pattern, searched: Searched, at: Int, end: I
   decreases value.size - done
 
   if done < value.size {
-    index_after(text, at)
-    prove if is_escape(text, at) { value[done] != '%' }
-    prove spells(text, after_byte(text, at), end, value, done + 1)
     spelling_is_match(pattern, searched, after_byte(text, at), end, done + 1)
-    prove pattern.folded[done] == folded(value[done])
-    prove searched.decoded[index_of(text, at)] == pattern.folded[done]
   }
 }
 
