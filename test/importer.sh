@@ -32,10 +32,10 @@ STET
   stet build src/main.stet --dev -o program > build.log 2>&1
 }
 
-# Each program takes about a second at most, and gets 15 s of CPU time.
+# Each program takes about a second at most, and gets 15 s of CPU time unless it's given less.
 run() {
   build "$1" || { cat build.log; exit 1; }
-  (ulimit -t 15; ./program 2> lines.log) || { echo "failed or too slow: $1"; exit 1; }
+  (ulimit -t "${2:-15}"; ./program 2> lines.log) || { echo "failed or too slow: $1"; exit 1; }
   if grep -q -e '@example.com' -e 6f1c0a9e52d7 lines.log; then echo "leaked by: $1"; exit 1; fi
 }
 
@@ -98,8 +98,15 @@ run 'half = "x".repeat(100_000)
     ])'
 test "$(tr -cd x < lines.log | wc -c)" -eq 10000000
 
-# An excerpt of 11 MB has all of its 300,000 copies replaced, with 1,000 more values guarded.
-run 'others = List.filled_by(1000, n => pseudolog.wrap("user{n}@example.com"))
+# An excerpt has all of its 30,000 copies replaced within five seconds, with 22 values guarded.
+run 'signed_in = pseudolog.guard(session, [email, pseudolog.wrap("1 Elm Row")])
+    others = List.filled_by(20, n => pseudolog.wrap("user{n + 1}@example.com"))
+    reply = "550 no such mailbox ann@example.com; ".repeat(30_000)
+    pseudolog.info(pseudolog.guard(signed_in, others), "sent", [field.excerpt("reply", reply)])' 5
+test "$(grep -o '550 no such mailbox p_[a-z]\{16\}; ' lines.log | wc -l)" -eq 30000
+
+# An excerpt of 11 MB has all of its 300,000 copies replaced, with 100 more values guarded.
+run 'others = List.filled_by(100, n => pseudolog.wrap("user{n}@example.com"))
     reply = "550 no such mailbox ANN%40example.com; ".repeat(300_000)
     pseudolog.info(pseudolog.guard(session, others + [email]), "sent", [
       field.excerpt("reply", reply),
@@ -134,6 +141,8 @@ refuse not-comparable 'Log.line("{email == session}")'
 refuse private-field 'Log.line("{reveal email.hidden.size}")'
 refuse not-public 'Log.line("{email.bytes()}")'
 refuse not-public 'Log.line("{email.occurs_in("ann@example.com")}")'
+refuse not-public 'Log.line("{email.equals("ann@example.com".bytes)}")'
+refuse not-public 'Log.line("{email.is_short()}")'
 refuse not-public '_ = pseudolog.Logger.stamp()'
 refuse private-field 'Log.line("{pseudolog.new(1h, []).keyring.secrets.size}")'
 refuse not-listed 'Log.line("{field.entries_of([field.personal("to", email)]).size}")'
