@@ -1,4 +1,4 @@
-// The only module that can read a wrapped value, so keep it small.
+// The only module that can open a wrapped value, so keep it small.
 
 import ./keyring { Secret }
 import ./spelling { Pattern, Scan, Searched, holds_copy, is_longest_copy }
