@@ -1,5 +1,12 @@
 # Notes
 
+## Open questions
+- Should a value that has a line break, a tab or two spaces in it be found when an excerpt spaces it
+  in another way? Today it isn't, since only a space and `+` are alike. So if `1 Elm Row\nLeeds` is
+  guarded, the excerpt `1 Elm Row\r\nLeeds` holds no copy, and is written as `1 Elm Row Leeds`.
+- Should a pseudonym keep a space beside it where its value begins or ends with white space? Today
+  it stands in for the whole copy, that white space too, so it can touch the next word.
+
 ## Rules that must always hold
 1. No line holds a copy of its session's id, of a value that its session guards, or of one of its
    wrapped fields, whatever name or nesting it arrives under.
@@ -11,9 +18,12 @@
 6. A field that's declared personal and arrives unwrapped is refused, not written.
 7. If a field's name is copied from a written line and declared, and it has a letter in it, then
    either the logger won't start, or that field is refused when it's unwrapped.
-8. An excerpt that isn't replaced whole loses nothing but its copies, and each shows the pseudonym
-   that its value has as a wrapped field in that session and period.
-9. An ordinary field or an excerpt that holds no copy is written unchanged.
+8. Apart from white space and what a pseudonym stands in for, an excerpt keeps all of its text, in
+   order, and words that were apart stay apart. Unless it's replaced whole, each copy shows the
+   pseudonym that its value has as a wrapped field in that session and period.
+9. An ordinary field that holds no copy is written unchanged.
+10. No excerpt is written with a tab, a carriage return, a line feed, two spaces in a row, or a
+    space at either end.
 
 ## Other rules
 - Rule 1 leaves out a chance match with the message, a field's name, the time, a pseudonym,
@@ -28,6 +38,13 @@
 - In an excerpt, each copy is replaced in place by its value's pseudonym, and what's put in isn't
   searched again. A copy inside a longer one goes with the longer one. If two that remain overlap,
   or one is of a value under six bytes, the excerpt is replaced whole. Touching isn't overlapping.
+- Between the copies of an excerpt as it was given, each run of spaces, tabs, carriage returns and
+  line feeds is written as one space. A run at the excerpt's start or end is dropped, so one that's
+  all white space is the empty text, unless it holds a copy of a value that's white space too.
+- Evening out can make a copy, as it makes `1 Elm Row` of `1 Elm\nRow`. Rule 1 outranks it, so each
+  part between the first copies is searched again once it's evened out, by the same rules. A copy
+  that's found then is replaced in place, or has the whole excerpt replaced.
+- An excerpt that's replaced whole gets the pseudonym of its text as it was given.
 - A stretch that's a copy of several values takes the one that it equals exactly, or else the first
   of the id, the guarded values in the order attached, and the line's wrapped fields in order.
 - An excerpt is unwrapped, so it's refused under a declared name.
