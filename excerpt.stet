@@ -23,7 +23,7 @@ internal fn replace_copies(searched: Searched, values: [Personal], masks: [Text]
 
 // Returns the copies that aren't inside a longer one, in order. It's none if two overlap, since one
 // would have to be cut, or if one is short, since the letters around it would give it away.
-fn remaining_copies(searched: Searched, values: [Personal]) -> List<Stretch>? {
+internal fn remaining_copies(searched: Searched, values: [Personal]) -> List<Stretch>? {
   spec text = searched.text.bytes
 
   claim (result is none) == must_go_whole(text, values)
@@ -107,6 +107,27 @@ fn splice(text: Str, copies: [Stretch], masks: [Text]) -> Text {
   }
 
   written + text[done..]
+}
+
+// The copies cut a text into parts. Part `at` ends where copy `at` begins, and the last part ends
+// with the text.
+internal fn part_start(copies: [Stretch], at: Int) -> Int {
+  if at > 0 and copies.get(at - 1) is some(before) { before.end } else { 0 }
+}
+
+internal fn part_end(copies: [Stretch], at: Int, size: Int) -> Int {
+  if copies.get(at) is some(after) { after.start } else { size }
+}
+
+// Returns the parts, with a copy's mask between each and the next.
+internal fn join_parts(parts: [Text], copies: [Stretch], masks: [Text]) -> Text {
+  var written = copy parts[0]
+  for at, found in copies {
+    written.add(masks[found.position])
+    written.add(parts[at + 1])
+  }
+
+  written
 }
 
 // A copy that isn't inside a longer one is of a value under six bytes, or overlaps another such.

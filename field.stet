@@ -28,7 +28,8 @@ pub fn text(name: Literal, take value: Text) -> Field {
 }
 
 // Text from another system, such as an error. It's written with a pseudonym in place of each copy
-// of a wrapped or guarded value, where an ordinary text would be replaced whole.
+// of a wrapped or guarded value, where an ordinary text would be replaced whole. Each run of white
+// space is written as one space, or dropped at either end.
 pub fn excerpt(name: Literal, take value: Text) -> Field {
   claim result.is_single(name)
     and result.entries[0].value is :plain(:excerpt(kept))

@@ -2,11 +2,13 @@
 
 import system { LogField, LogLevel, LogRecord, LogValue }
 import ./excerpt {
-  is_replaced, keeps_no_copy, must_go_whole, replace_copies, replacing_keeps_no_copy,
+  is_replaced, join_parts, keeps_no_copy, must_go_whole, part_end, part_start, remaining_copies,
+  replace_copies, replacing_keeps_no_copy,
 }
 import ./keyring { Secret }
 import ./name_path { NamePath }
 import ./personal { Personal, is_pseudonym, is_pseudonym_of }
+import ./spacing { even_out }
 import ./spelling { Searched }
 
 internal type Plain = text(Text) | number(Int) | excerpt(Text)
@@ -178,12 +180,34 @@ fn written_excerpt(text: Str, session: Personal, hidden: [Personal], secret: Sec
   claim is_pseudonym(result) or result == "withheld" or is_scrubbed(result, text, hidden)
   claim result == text or any value in hidden { value.is_found_in(text.bytes) }
 
+  masked_in_place(text, session, hidden, secret) else mask(Personal.wrap(text), session, secret)
+}
+
+// Returns none if the excerpt has to be replaced whole. It's searched before it's evened out, which
+// would hide the copy of a value that has a line break of its own.
+fn masked_in_place(text: Str, session: Personal, hidden: [Personal], secret: Secret?) -> Text? {
   searched = Searched.new(text)
   found = hidden.filter(value => value.occurs_in(searched))
+  copies = try remaining_copies(searched, found)
+  var parts = List<Text>()
+  for at in 0..copies.size + 1 {
+    (from, to) = (part_start(copies, at), part_end(copies, at, text.size))
+    even = even_out(text, from, to)
+
+    // Evening out can make a copy, as where a line break splits an address.
+    is_same = even.bytes == text.bytes[from..to]
+    parts.push(if is_same { even } else { try masked_part(even, session, hidden, secret) })
+  }
+
+  join_parts(parts, copies, found.map(value => mask(value, session, secret)))
+}
+
+fn masked_part(part: Str, session: Personal, hidden: [Personal], secret: Secret?) -> Text? {
+  searched = Searched.new(part)
+  found = hidden.filter(value => value.occurs_in(searched))
   masks = found.map(value => mask(value, session, secret))
-  written =
-    replace_copies(searched, found, masks) else return mask(Personal.wrap(text), session, secret)
-  proof replacing_keeps_no_copy(written.bytes, text.bytes, hidden, masks)
+  written = try replace_copies(searched, found, masks)
+  proof replacing_keeps_no_copy(written.bytes, part.bytes, hidden, masks)
   written
 }
 

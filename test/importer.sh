@@ -103,7 +103,8 @@ run 'signed_in = pseudolog.guard(session, [email, pseudolog.wrap("1 Elm Row")])
     others = List.filled_by(20, n => pseudolog.wrap("user{n + 1}@example.com"))
     reply = "550 no such mailbox ann@example.com; ".repeat(30_000)
     pseudolog.info(pseudolog.guard(signed_in, others), "sent", [field.excerpt("reply", reply)])' 5
-test "$(grep -o '550 no such mailbox p_[a-z]\{16\}; ' lines.log | wc -l)" -eq 30000
+test "$(grep -o '550 no such mailbox p_[a-z]\{16\};[ "]' lines.log | wc -l)" -eq 30000
+grep -q ';"$' lines.log
 
 # An excerpt of 11 MB has all of its 300,000 copies replaced, with 100 more values guarded.
 run 'others = List.filled_by(100, n => pseudolog.wrap("user{n}@example.com"))
@@ -111,7 +112,8 @@ run 'others = List.filled_by(100, n => pseudolog.wrap("user{n}@example.com"))
     pseudolog.info(pseudolog.guard(session, others + [email]), "sent", [
       field.excerpt("reply", reply),
     ])'
-test "$(grep -o '550 no such mailbox p_[a-z]\{16\}; ' lines.log | wc -l)" -eq 300000
+test "$(grep -o '550 no such mailbox p_[a-z]\{16\};[ "]' lines.log | wc -l)" -eq 300000
+grep -q ';"$' lines.log
 
 # A long value that repeats itself doesn't slow an excerpt, whether or not its copies overlap.
 run 'long = "x".repeat(1_000_000)

@@ -64,30 +64,49 @@ fn is_inside(inner: Stretch, outer: Stretch) -> Bool {
   inner != outer and outer.start <= inner.start and inner.end <= outer.end
 }
 
-fn expected_excerpt(text: Str, values: [Text]) -> Text {
-  id = values[0]
+// Returns none if the text has to be replaced whole. No value has a `|`, so the one on each side of
+// a pseudonym sets it apart.
+fn with_pseudonyms(text: Str, values: [Text]) -> Text? {
   copies = copies_in(text, values)
   remaining = copies.filter(inner => not copies.any(outer => is_inside(inner, outer)))
   if remaining.any(a => remaining.any(b => a != b and a.start < b.end and b.start < a.end)) {
-    return pseudonym(id, text)
+    return none
   }
 
   var expected = copy text
   for found in remaining.reversed() {
     stretch = text[found.start..found.end]
     copied = values.filter(value => is_copy(stretch.bytes, value))
-    if copied.any(value => value.size < 6) { return pseudonym(id, text) }
+    if copied.any(value => value.size < 6) { return none }
     value = if copied.has(stretch) { stretch } else { copied[0] }
-    expected.replace_range(found.start, found.end, pseudonym(id, value))
+    expected.replace_range(found.start, found.end, "|{pseudonym(values[0], value)}|")
   }
 
   expected
 }
 
+const white_space = ascii_set(" \t\r\n")
+
+fn on_one_line(text: Str) -> Text {
+  text.split_in(white_space).filter(word => word != "").join(" ")
+}
+
+fn expected_excerpt(text: Str, values: [Text]) -> Text {
+  whole = pseudonym(values[0], text)
+  var expected = ""
+  for at, part in on_one_line(with_pseudonyms(text, values) else return whole).split('|') {
+    expected.add(if at % 2 == 1 { part } else { with_pseudonyms(part, values) else return whole })
+  }
+
+  expected.replace("|", "")
+}
+
 // There are few pieces, and they combine into escapes, so that a text can often be read two ways.
-const pieces: List<Text> = ["a", "a", "A", "%", "25", "%25", "%61", "6", "1", "+", " ", "é"]
+const pieces: List<Text> = ["a", "a", "A", "%", "25", "%25", "%61", "6", "1", "+", " ", "é", "\n"]
+const runs: List<Text> = ["\n", "\t", "  ", "\r\n\t"]
 
 fn draw_piece(edit rng: random.Rng) -> Text { pieces[rng.below(pieces.size)] }
+fn draw_run(edit rng: random.Rng) -> Text { runs[rng.below(runs.size)] }
 
 // Writes some of a value's characters in another way.
 fn respell(value: Str, edit rng: random.Rng) -> Text {
@@ -119,10 +138,12 @@ fn draw_text(values: [Text], edit rng: random.Rng) -> Text {
   List
     .filled_by(rng.below(5), _ => {
       value = values[rng.below(values.size)]
-      match rng.below(6) {
+      match rng.below(9) {
         0 => value
         1 | 2 => respell(value, edit rng)
         3 => respell(value.last_bytes(rng.below(8)), edit rng)
+        4 | 5 => value.replace("+", " ").replace(" ", draw_run(edit rng))
+        6 => draw_run(edit rng)
         else => draw_piece(edit rng)
       }
     })
@@ -142,7 +163,8 @@ test "an ordinary text and an excerpt are written as the rules say" (seed: u64) 
     excerpt = written(session, [field.excerpt("note", text)] + wrapped)
     expect excerpt == expected_excerpt(text, values)
 
-    // However the rules apply, a reader finds no value around the pseudonyms.
+    // However the rules apply, it's one line, and a reader finds no value around the pseudonyms.
+    expect excerpt == on_one_line(excerpt)
     for at, part in excerpt.split_text("p_") {
       expect copies_in(if at == 0 { part } else { part[16..] }, values).is_empty()
     }

@@ -192,5 +192,5 @@ test "in a forgotten period, each copy is withheld" {
 test "an excerpt with 30,000 copies is written in full" {
   session = guard(signed_in(), List.filled_by(20, n => wrap("user{n + 1}@example.com")))
   expect as_excerpt(session, "{bounce}; ".repeat(30_000))
-    == "550 no such mailbox {pseudonym("ann@example.com")}; ".repeat(30_000)
+    == List.filled(30_000, "550 no such mailbox {pseudonym("ann@example.com")};").join(" ")
 }
