@@ -3,6 +3,7 @@
 part proofs/excerpt
 
 import ./personal { Personal }
+import ./spacing { evened, is_one_line, is_single_spaced, is_word }
 import ./spelling { Scan, Searched, copy_in_part, is_copy }
 
 // The text from `start` to `end` is a copy of the value at `position` in a list.
@@ -27,9 +28,7 @@ internal fn remaining_copies(searched: Searched, values: [Personal]) -> List<Str
   spec text = searched.text.bytes
 
   claim (result is none) == must_go_whole(text, values)
-  claim if result is some(copies) {
-    are_replaceable(copies, text, values) and cover(copies, text, text.size, values)
-  }
+  claim if result is some(copies) { are_remaining(copies, text, values) }
 
   var copies = List<Stretch>(), covered = 0, scans = List.filled(values.size, Scan.new())
   for start in 0..searched.text.size {
@@ -121,8 +120,28 @@ internal fn part_end(copies: [Stretch], at: Int, size: Int) -> Int {
 
 // Returns the parts, with a copy's mask between each and the next.
 internal fn join_parts(parts: [Text], copies: [Stretch], masks: [Text]) -> Text {
+  proved require parts.size == copies.size + 1
+    and every found in copies { 0 <= found.position < masks.size }
+
+  claim result.bytes == joined(parts, copies, masks)
+  claim if (every mask in masks { is_word(mask.bytes) })
+      and (every part in parts { is_single_spaced(part.bytes) })
+      and parts[0].bytes.first() != ' '
+      and parts[copies.size].bytes.last() != ' ' {
+    is_one_line(result.bytes)
+  }
+
   var written = copy parts[0]
   for at, found in copies {
+    invariant written.bytes == joined(parts, copies[..at], masks)
+    invariant if (every mask in masks { is_word(mask.bytes) })
+        and (every part in parts { is_single_spaced(part.bytes) })
+        and parts[0].bytes.first() != ' ' {
+      is_single_spaced(written.bytes)
+        and written.bytes.first() != ' '
+        and (written.bytes.last() == ' ') == (parts[at].bytes.last() == ' ')
+    }
+
     written.add(masks[found.position])
     written.add(parts[at + 1])
   }
@@ -156,10 +175,12 @@ spec fn is_overlapped(text: [u8], start: Int, end: Int, values: [Personal]) -> B
 // them.
 internal spec fn is_replaced(written: [u8], text: [u8], values: [Personal], masks: [Text]) -> Bool {
   any copies: List<Stretch> {
-    are_replaceable(copies, text, values)
-      and cover(copies, text, text.size, values)
-      and written == spliced(text, text.size, copies, masks)
+    are_remaining(copies, text, values) and written == spliced(text, text.size, copies, masks)
   }
+}
+
+internal spec fn are_remaining(copies: [Stretch], text: [u8], values: [Personal]) -> Bool {
+  are_replaceable(copies, text, values) and cover(copies, text, text.size, values)
 }
 
 spec fn are_replaceable(copies: [Stretch], text: [u8], values: [Personal]) -> Bool {
@@ -170,7 +191,7 @@ spec fn are_replaceable(copies: [Stretch], text: [u8], values: [Personal]) -> Bo
   }
 }
 
-spec fn are_apart(copies: [Stretch], size: Int) -> Bool {
+internal spec fn are_apart(copies: [Stretch], size: Int) -> Bool {
   every at, found in copies {
     0 <= found.start < found.end <= size
       and every earlier in 0..at { copies[earlier].end <= found.start }
@@ -194,6 +215,18 @@ spec fn spliced(text: [u8], end: Int, copies: [Stretch], masks: [Text]) -> [u8] 
   spliced(text, last.start, copies[..copies.size - 1], masks)
     + (masks.get(last.position) else "").bytes
     + (text.slice(last.end, end) else [])
+}
+
+// What's between two copies, or between one and an end of the text, once it's evened out.
+internal spec fn even_part(text: [u8], copies: [Stretch], at: Int) -> [u8] {
+  evened(text, copies.get(at - 1)?.end else 0, copies.get(at)?.start else text.size)
+}
+
+// The first part, and then for each copy its mask and the next part.
+internal spec fn joined(parts: [Text], copies: [Stretch], masks: [Text]) -> [u8] {
+  part = (parts.get(copies.size) else "").bytes
+  last = copies.last() else return part
+  joined(parts, copies[..copies.size - 1], masks) + (masks.get(last.position) else "").bytes + part
 }
 
 spec fn is_any_copy(text: [u8], start: Int, end: Int, values: [Personal]) -> Bool {

@@ -2,13 +2,14 @@
 
 import system { LogField, LogLevel, LogRecord, LogValue }
 import ./excerpt {
-  is_replaced, join_parts, keeps_no_copy, must_go_whole, part_end, part_start, remaining_copies,
-  replace_copies, replacing_keeps_no_copy,
+  Stretch, are_apart, are_remaining, even_part, is_replaced, join_parts, joined, keeps_no_copy,
+  nothing_replaced, must_go_whole, part_end, part_has_no_copy, part_start, remaining_copies,
+  replace_copies, replacing_keeps_no_copy, replacing_keeps_spacing,
 }
 import ./keyring { Secret }
 import ./name_path { NamePath }
 import ./personal { Personal, is_pseudonym, is_pseudonym_of }
-import ./spacing { even_out }
+import ./spacing { even_out, evened, is_one_line, is_single_spaced }
 import ./spelling { Searched }
 
 internal type Plain = text(Text) | number(Int) | excerpt(Text)
@@ -93,11 +94,26 @@ internal fn write(
     }
   }
 
-  // What holds no copy is never changed.
+  // What holds no copy is never changed, apart from an excerpt's white space.
   claim before Log.record(record) {
     every at, entry in entries {
       if entry.value is :plain(plain) and not repeats_wrapped(plain.as_read(), session, entries) {
-        is_unchanged(record.fields[3 + at].value, plain)
+        written = record.fields[3 + at].value
+        if plain is :excerpt(given) {
+          even = evened(given.bytes, 0, given.size)
+          repeats_wrapped(even, session, entries) or (written is :text(text) and text.bytes == even)
+        } else {
+          is_unchanged(written, plain)
+        }
+      }
+    }
+  }
+
+  // Every excerpt is one line of plain words.
+  claim before Log.record(record) {
+    every at, entry in entries {
+      if entry.value is :plain(:excerpt(_)) {
+        record.fields[3 + at].value is :text(text) and is_one_line(text.bytes)
       }
     }
   }
@@ -155,7 +171,8 @@ fn written_value(value: Value, session: Personal, hidden: [Personal], secret: Se
     :plain(:excerpt(given)) => result is :text(text)
       and is_excerpt(text, given, hidden, session, secret)
       and (is_pseudonym(text) or text == "withheld" or is_scrubbed(text, given, hidden))
-      and (text == given or any each in hidden { each.is_found_in(given.bytes) })
+      and is_evened_if_clean(text, given, hidden)
+      and is_one_line(text.bytes)
     :plain(plain) => if any each in hidden { each.is_found_in(plain.as_read()) } {
       result is :text(text) and is_mask(text, plain.as_read(), session, secret)
     } else {
@@ -178,7 +195,7 @@ fn written_value(value: Value, session: Personal, hidden: [Personal], secret: Se
 fn written_excerpt(text: Str, session: Personal, hidden: [Personal], secret: Secret?) -> Text {
   claim is_excerpt(result, text, hidden, session, secret)
   claim is_pseudonym(result) or result == "withheld" or is_scrubbed(result, text, hidden)
-  claim result == text or any value in hidden { value.is_found_in(text.bytes) }
+  claim is_evened_if_clean(result, text, hidden) and is_one_line(result.bytes)
 
   masked_in_place(text, session, hidden, secret) else mask(Personal.wrap(text), session, secret)
 }
@@ -186,28 +203,86 @@ fn written_excerpt(text: Str, session: Personal, hidden: [Personal], secret: Sec
 // Returns none if the excerpt has to be replaced whole. It's searched before it's evened out, which
 // would hide the copy of a value that has a line break of its own.
 fn masked_in_place(text: Str, session: Personal, hidden: [Personal], secret: Secret?) -> Text? {
+  claim match result {
+    some(written) => is_in_place(written, text, hidden, session, secret)
+      and is_scrubbed(written, text, hidden)
+      and is_evened_if_clean(written, text, hidden)
+      and is_one_line(written.bytes)
+    none => goes_whole(text.bytes, hidden) and not is_clean(text, hidden)
+  }
+
   searched = Searched.new(text)
   found = hidden.filter(value => value.occurs_in(searched))
   copies = try remaining_copies(searched, found)
   var parts = List<Text>()
   for at in 0..copies.size + 1 {
-    (from, to) = (part_start(copies, at), part_end(copies, at, text.size))
-    even = even_out(text, from, to)
+    invariant parts.size == at and every done, part in parts {
+      given = even_part(text.bytes, copies, done)
+      is_masked_part(part, given, hidden, session, secret)
+        and is_scrubbed_part(part, given, hidden)
+        and is_single_spaced(part.bytes)
+    }
 
-    // Evening out can make a copy, as where a line break splits an address.
-    is_same = even.bytes == text.bytes[from..to]
-    parts.push(if is_same { even } else { try masked_part(even, session, hidden, secret) })
+    invariant if at > 0 {
+      parts[0].bytes.first() != ' ' and is_evened_if_clean(parts[0], text, hidden)
+    }
+
+    invariant if at > copies.size { parts[copies.size].bytes.last() != ' ' }
+
+    proof part_has_no_copy(copies, text.bytes, hidden, at)
+    (from, to) = (part_start(copies, at), part_end(copies, at, text.size))
+    prove if is_clean(text, hidden) {
+      found.is_empty()
+        and copies.is_empty()
+        and found_in(evened(text.bytes, from, to), hidden).is_empty()
+    }
+
+    parts.push(try written_part(text, from, to, session, hidden, secret))
   }
 
   join_parts(parts, copies, found.map(value => mask(value, session, secret)))
 }
 
-fn masked_part(part: Str, session: Personal, hidden: [Personal], secret: Secret?) -> Text? {
-  searched = Searched.new(part)
+// Evening out can make a copy, as where a line break splits an address. So a part that it changes
+// is searched again.
+fn written_part(
+  text: Str,
+  from: Int,
+  to: Int,
+  session: Personal,
+  hidden: [Personal],
+  secret: Secret?,
+) -> Text? {
+  spec part = evened(text.bytes, from, to)
+
+  proved require 0 <= from <= to <= text.size
+    and every value in hidden { not value.is_found_in(text.bytes[from..to]) }
+
+  claim (result is none) == must_go_whole(part, found_in(part, hidden))
+  claim if result is some(written) {
+    is_masked_part(written, part, hidden, session, secret)
+      and is_scrubbed_part(written, part, hidden)
+      and (written.bytes == part or not found_in(part, hidden).is_empty())
+      and is_single_spaced(written.bytes)
+      and (from > 0 or written.bytes.first() != ' ')
+      and (to < text.size or written.bytes.last() != ' ')
+  }
+
+  even = even_out(text, from, to)
+  if even.bytes == text.bytes[from..to] {
+    prove found_in(part, hidden).is_empty()
+    proof nothing_replaced(part, found_in(part, hidden), [])
+    proof replacing_keeps_no_copy(part, part, hidden, [])
+    prove are_masks([], found_in(part, hidden), session, secret)
+    return even
+  }
+
+  searched = Searched.new(even)
   found = hidden.filter(value => value.occurs_in(searched))
   masks = found.map(value => mask(value, session, secret))
   written = try replace_copies(searched, found, masks)
-  proof replacing_keeps_no_copy(written.bytes, part.bytes, hidden, masks)
+  proof replacing_keeps_no_copy(written.bytes, part, hidden, masks)
+  proof replacing_keeps_spacing(written.bytes, part, found, masks)
   written
 }
 
@@ -253,20 +328,95 @@ spec fn is_excerpt(
   session: Personal,
   secret: Secret?,
 ) -> Bool {
-  found = hidden.filter(value => value.is_found_in(given.bytes))
-  if must_go_whole(given.bytes, found) { return is_mask(written, given.bytes, session, secret) }
-  any masks: List<Text> {
-    masks.size == found.size
-      and every at, value in found { is_mask(masks[at], value.contents(), session, secret) }
-      and is_replaced(written.bytes, given.bytes, found, masks)
+  (goes_whole(given.bytes, hidden) and is_mask(written, given.bytes, session, secret))
+    or is_in_place(written, given, hidden, session, secret)
+}
+
+// The rules rule out replacing the copies in the given text, or in a part that's been evened out.
+spec fn goes_whole(given: [u8], hidden: [Personal]) -> Bool {
+  must_go_whole(given, found_in(given, hidden)) or any copies: List<Stretch> {
+    are_remaining(copies, given, found_in(given, hidden)) and any at in 0..=copies.size {
+      part = even_part(given, copies, at)
+      must_go_whole(part, found_in(part, hidden))
+    }
   }
 }
 
+// Each copy in the given text has its mask. The parts around those are evened out, and then each
+// copy in a part has its mask too.
+spec fn is_in_place(
+  written: Str,
+  given: Str,
+  hidden: [Personal],
+  session: Personal,
+  secret: Secret?,
+) -> Bool {
+  found = found_in(given.bytes, hidden)
+  not must_go_whole(given.bytes, found)
+    and any copies: List<Stretch>, parts: List<Text>, masks: List<Text> {
+      are_remaining(copies, given.bytes, found)
+        and are_masks(masks, found, session, secret)
+        and parts.size == copies.size + 1
+        and written.bytes == joined(parts, copies, masks)
+        and every at, part in parts {
+          is_masked_part(part, even_part(given.bytes, copies, at), hidden, session, secret)
+        }
+    }
+}
+
+spec fn is_masked_part(
+  written: Str,
+  part: [u8],
+  hidden: [Personal],
+  session: Personal,
+  secret: Secret?,
+) -> Bool {
+  found = found_in(part, hidden)
+  not must_go_whole(part, found) and any masks: List<Text> {
+    are_masks(masks, found, session, secret) and is_replaced(written.bytes, part, found, masks)
+  }
+}
+
+spec fn are_masks(masks: [Text], values: [Personal], session: Personal, secret: Secret?) -> Bool {
+  masks.size == values.size
+    and every at, value in values { is_mask(masks[at], value.contents(), session, secret) }
+}
+
+spec fn found_in(text: [u8], hidden: [Personal]) -> [Personal] {
+  hidden.filter(value => value.is_found_in(text))
+}
+
+// `written` is made of masks and evened parts of the given text, and what's between two masks holds
+// no copy.
 spec fn is_scrubbed(written: Str, given: Str, hidden: [Personal]) -> Bool {
+  any copies: List<Stretch>, parts: List<Text>, masks: List<Text> {
+    are_apart(copies, given.size)
+      and masks.all(text => is_pseudonym(text) or text == "withheld")
+      and every found in copies { 0 <= found.position < masks.size }
+      and parts.size == copies.size + 1
+      and written.bytes == joined(parts, copies, masks)
+      and every at, part in parts {
+        is_scrubbed_part(part, even_part(given.bytes, copies, at), hidden)
+      }
+  }
+}
+
+spec fn is_scrubbed_part(written: Str, part: [u8], hidden: [Personal]) -> Bool {
   any masks: List<Text> {
     masks.all(text => is_pseudonym(text) or text == "withheld")
-      and keeps_no_copy(written.bytes, given.bytes, hidden, masks)
+      and keeps_no_copy(written.bytes, part, hidden, masks)
   }
+}
+
+// It holds no copy, as it was given or once it's evened out.
+spec fn is_clean(given: Str, hidden: [Personal]) -> Bool {
+  every value in hidden {
+    not value.is_found_in(given.bytes) and not value.is_found_in(evened(given.bytes, 0, given.size))
+  }
+}
+
+spec fn is_evened_if_clean(written: Str, given: Str, hidden: [Personal]) -> Bool {
+  if is_clean(given, hidden) { written.bytes == evened(given.bytes, 0, given.size) }
 }
 
 spec fn repeats_wrapped(text: [u8], session: Personal, entries: [Entry]) -> Bool {
