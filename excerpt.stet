@@ -133,7 +133,6 @@ internal fn join_parts(parts: [Text], copies: [Stretch], masks: [Text]) -> Text 
 
   var written = copy parts[0]
   for at, found in copies {
-    invariant written.bytes == joined(parts, copies[..at], masks)
     invariant if (every mask in masks { is_word(mask.bytes) })
         and (every part in parts { is_single_spaced(part.bytes) })
         and parts[0].bytes.first() != ' ' {

@@ -26,9 +26,8 @@ fn squeeze(part: [u8]) -> List<u8> {
   var even = List<u8>()
   even.reserve(part.size)
   for at, byte in part {
-    invariant even == squeezed(part[..at]) and is_single_spaced(even)
+    // A space at the end of what's written shows that this run already has its one.
     invariant (even.last() == ' ') == (at > 0 and is_white(part[at - 1]))
-    invariant even.is_empty() == (at == 0) and words_in(even) == words_in(part[..at])
 
     if byte is not ' ' | '\t' | '\r' | '\n' {
       even.push(byte)

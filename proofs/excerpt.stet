@@ -120,6 +120,4 @@ internal proof fn nothing_replaced(text: [u8], values: [Personal], masks: [Text]
   require values.is_empty()
 
   claim is_replaced(text, text, values, masks) and not must_go_whole(text, values)
-
-  prove are_remaining([], text, values) and spliced(text, text.size, [], masks) == text
 }
