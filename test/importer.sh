@@ -115,6 +115,21 @@ run 'others = List.filled_by(100, n => pseudolog.wrap("user{n}@example.com"))
 test "$(grep -o '550 no such mailbox p_[a-z]\{16\};[ "]' lines.log | wc -l)" -eq 300000
 grep -q ';"$' lines.log
 
+# An excerpt of 30,000 broken lines, and one with a million spaces, are evened out in five seconds.
+run 'reply = "550 no such\r\n\tmailbox ann@example.com;\r\n".repeat(30_000)
+    pseudolog.info(pseudolog.guard(session, [email]), "sent", [
+      field.excerpt("gap", "a{" ".repeat(1_000_000)}b"),
+      field.excerpt("reply", reply),
+    ])' 5
+test "$(grep -o '550 no such mailbox p_[a-z]\{16\};[ "]' lines.log | wc -l)" -eq 30000
+grep -q ' gap="a b" reply="550 .*;"$' lines.log
+
+# An excerpt of 11 MB has the 300,000 copies that evening out makes replaced too.
+run 'reply = "no 1 Elm\r\n\tRow for ann@example.com;\n".repeat(300_000)
+    signed_in = pseudolog.guard(session, [email, pseudolog.wrap("1 Elm Row")])
+    pseudolog.info(signed_in, "sent", [field.excerpt("reply", reply)])'
+test "$(grep -o 'no p_[a-z]\{16\} for p_[a-z]\{16\};[ "]' lines.log | wc -l)" -eq 300000
+
 # A long value that repeats itself doesn't slow an excerpt, whether or not its copies overlap.
 run 'long = "x".repeat(1_000_000)
     pseudolog.info(pseudolog.guard(session, [pseudolog.wrap(long)]), "sent", [
