@@ -152,6 +152,12 @@ test "a pseudonym stands in for the white space at its value's ends" {
   expect as_excerpt("to Zoë Smith\nnow", ["Zoë Smith\n"]) == "to {pseudonym("Zoë Smith\n")}now"
 }
 
+test "a value isn't found with other white space, nor across a copy that was found first" {
+  expect as_excerpt("1 Elm Row\r\nLeeds", ["1 Elm Row\nLeeds"]) == "1 Elm Row Leeds"
+  expect as_excerpt("1 Elm\nRow, London", ["London", "1 Elm Row, London"])
+    == "1 Elm Row, {pseudonym("London")}"
+}
+
 test "what's put in isn't searched again once the excerpt is evened out" {
   email = pseudonym("ann@example.com")
   expect as_excerpt("to\nann@example.com\n", ["p_", email]) == "to {email}"
