@@ -4,6 +4,7 @@
 // run at either end of the whole text is dropped.
 internal fn even_out(text: Str, from: Int, to: Int) -> Text {
   require 0 <= from <= to <= text.size
+  require text.is_boundary(from) and text.is_boundary(to)
 
   claim result.bytes == evened(text.bytes, from, to)
 
