@@ -65,3 +65,69 @@ The rules allow each of these, and each was seen. All but the last leave a custo
   a byte-order mark, and then unwrapped fields called `phone` and `account` are written.
 - **A clock that's briefly set ahead costs the rest of the period.** Once it's set back, each line
   has `withheld` until that period ends, which can be a day at the README's rotation.
+
+## 2027-01-07, a second look, at b049414
+
+The code hasn't changed since the review above, so its two bugs are still open. This one looked at
+the package inside a server, at secrets in memory, and at the gaps that weren't tried above.
+
+### What was tried
+All of it ran in programs that import the package, and aren't committed.
+- An HTTP server on one core and on four, with 8,000 requests from 16 callers at once, a panic, a
+  request stopped in the middle of a line, a restart, and 2.4 MB lines into a pipe. Each request
+  that succeeded had its line, and each period had one pseudonym until the restart.
+- Searching the process's memory for any 16 bytes that give a written pseudonym. The server kept no
+  ended period's secret, even after the panic and the stopped request.
+- More ways to read a `Personal`, such as `trace`, a panic, a failed test, JSON, sorting and a
+  failure. None showed it.
+- Empty, 1,500-byte and oddly spelled names and messages, the largest numbers, a log line inside an
+  excerpt, nesting 30,000 deep, a 100 MB value, and values that were escaped ten times over.
+- A year of one-second periods, which took 740 MB, close to what README.md says.
+
+A port to code in another language wasn't tried.
+
+### Bugs
+No wrapped value was written where the rules say that it's found. One lesser bug:
+
+1. **An ended period's secret stays in memory while the program is busy or its log is stalled.**
+   - Input: the README's `main`, with `must wipe memory`, `forget_on_schedule` and a rotation of
+     1 s. `serve` logs one line with `ann@example.com` wrapped, and then computes without waiting,
+     as a batch job does. Or it goes on logging to a pipe whose reader has paused.
+   - Right answer: the secret is gone when its period ends. SPEC.md and rule 5 say so, and README.md
+     says that `forget_on_schedule` "forgets each secret as its period ends", with no exception. It
+     was gone when `serve` slept or waited for input.
+   - In both cases it was still there 20 s, or 20 periods, after its end, when the trial stopped.
+     The key that was read from memory confirmed that the line's pseudonym was `ann@example.com`.
+
+### For the owner to decide
+The rules allow each of these, and each was seen. The likeliest to hurt come first.
+- **In a server, a request that spans a rotation joins the two periods.** The README's `JsonLogger`
+  adds the request's number to each line. A handler that logged 0.15 s before a period's end and
+  0.15 s after wrote `"request":1,"core":1` on both lines, beside the old pseudonyms of the session
+  and the email, and then the new. README.md only warns of the caller's own fields.
+- **A SQL `change` handler can't log.** A call of `info` in one doesn't build
+  (`effect-not-allowed`), nor does one inside the store's `database.write`. The SQL starter's
+  bookings are such handlers, so their authors are left with the standard log, which hides nothing.
+- **In a server, a slow line is lost, and fails its request.** A request gets 250 ms of CPU time by
+  default. The bounce in bug 2 above was written for 1,000 recipients, but for 1,500 the caller got
+  a 500, and the line wasn't written.
+- **A restart breaks the trail.** The same session and email got other pseudonyms in the same
+  period, and no line says that the secret changed. README.md says that each process has its own,
+  but SPEC.md promises one pseudonym for the session and the period. Is one process enough?
+- **A number or an address that's spaced another way is readable.** With
+  `GB29 NWBK 6016 1331 9268 19` and `4111111111111111` guarded, `GB29NWBK60161331926819` and
+  `4111 1111 1111 1111` are unchanged. So is `1 Elm Row, Leeds` if it has a no-break space, or if a
+  mail server puts `\r\n550 5.1.1` after its comma.
+- **A well-known error gives away a value that's a common word.** With the city `Reading` wrapped,
+  `error reading response` is written as `error ‹Reading› response`, beside `city=‹Reading›`.
+- **A tiny guarded value wipes out the errors.** If a form's unused line is one space, and is
+  guarded, each text or excerpt with a space is replaced whole. So are `timed\nout`, and ` \n`,
+  which the ticket has as the empty text. The house number `5` turns `status=550` into a pseudonym.
+- **Guarding the same value again slows every later line.** If a session is kept, and guards its
+  email anew on each request, a 1 KB excerpt with one copy takes 0.03 ms at first, 46 ms after
+  10,000 requests and 0.7 s after 100,000.
+- **Without `must wipe memory`, an ended secret can still be read.** It was there 20 s later in an
+  idle program. README.md says so, but the program builds with no warning if the line is left out.
+- **`JsonLogger`'s `groups` can undo a name.** With the group `http`, an unwrapped field is written
+  as `field_http` though that's declared, as README.md says. With the group `session`, the line's
+  own session is written as `field_session`, the same name as a caller's field called `session`.
