@@ -23,26 +23,51 @@ fn pseudonym(id: Str, value: Str) -> Text {
   written(wrap(id), [field.personal("note", wrap(value))])
 }
 
+const white_space = ascii_set(" \t\r\n")
+const plus_or_white = ascii_set("+ \t\r\n")
+
 fn bytes_like(byte: u8) -> List<u8> {
-  if byte is ' ' | '+' { return [' ', '+'] }
+  if plus_or_white.has(byte) { return ['+', ' ', '\t', '\r', '\n'] }
   if byte.is_letter() { [byte, byte ^ 32] } else { [byte] }
 }
 
-fn is_spelling(stretch: [u8], value: [u8]) -> Bool {
-  byte = value.first() else return stretch.is_empty()
-  bytes_like(byte).any(like => {
-    (stretch.first() == like and is_spelling(stretch[1..], value[1..]))
-      or (stretch.starts_with_no_case_ascii("%{like.hex(2)}")
-        and is_spelling(stretch[3..], value[1..]))
-  })
+// Returns what's left of the stretch after each way of reading a long value's byte at its start.
+fn after_byte(stretch: [u8], byte: u8) -> List<[u8]> {
+  var rests = List<[u8]>()
+  for like in bytes_like(byte) {
+    if stretch.first() == like { rests.push(stretch[1..]) }
+    if stretch.starts_with_no_case_ascii("%{like.hex(2)}") { rests.push(stretch[3..]) }
+  }
+
+  rests
+}
+
+// The stretch spells what follows the first `done` bytes of a value that's been trimmed.
+fn is_spelling(stretch: [u8], value: [u8], done: Int) -> Bool {
+  byte = value.get(done) else return stretch.is_empty()
+  is_white = white_space.has(byte)
+  next = if is_white { value.skip(done, white_space) } else { done + 1 }
+  after_white = stretch[stretch.skip(0, white_space)..]
+  is_white_run = after_white.size < stretch.size
+  if value.size < 6 {
+    return if is_white {
+      is_white_run and is_spelling(after_white, value, next)
+    } else {
+      stretch.first() == byte and is_spelling(stretch[1..], value, next)
+    }
+  }
+
+  is_inner_plus =
+    byte == '+' and value[..done].any(b => b != '+') and value[next..].any(b => b != '+')
+  is_run = is_white
+    or (is_inner_plus and (plus_or_white.has(value[done - 1]) or plus_or_white.has(value[next])))
+  (is_inner_plus and is_white_run and is_spelling(after_white, value, next))
+    or after_byte(stretch, byte)
+      .any(rest => is_spelling(rest, value, next) or (is_run and is_spelling(rest, value, done)))
 }
 
 fn is_copy(stretch: [u8], value: Str) -> Bool {
-  if value.size >= 6 {
-    is_spelling(stretch, value.bytes)
-  } else {
-    value != "" and stretch == value.bytes
-  }
+  not stretch.is_empty() and is_spelling(stretch, value.bytes.trim_chars(white_space), 0)
 }
 
 data Stretch { start: Int, end: Int }
@@ -64,8 +89,7 @@ fn is_inside(inner: Stretch, outer: Stretch) -> Bool {
   inner != outer and outer.start <= inner.start and inner.end <= outer.end
 }
 
-// Returns none if the text has to be replaced whole. No value has a `|`, so the one on each side of
-// a pseudonym sets it apart.
+// Returns none if the text has to be replaced whole.
 fn with_pseudonyms(text: Str, values: [Text]) -> Text? {
   copies = copies_in(text, values)
   remaining = copies.filter(inner => not copies.any(outer => is_inside(inner, outer)))
@@ -77,33 +101,25 @@ fn with_pseudonyms(text: Str, values: [Text]) -> Text? {
   for found in remaining.reversed() {
     stretch = text[found.start..found.end]
     copied = values.filter(value => is_copy(stretch.bytes, value))
-    if copied.any(value => value.size < 6) { return none }
+    if copied.any(value => value.trim_chars(white_space).size < 6) { return none }
     value = if copied.has(stretch) { stretch } else { copied[0] }
-    expected.replace_range(found.start, found.end, "|{pseudonym(values[0], value)}|")
+    expected.replace_range(found.start, found.end, pseudonym(values[0], value))
   }
 
   expected
 }
-
-const white_space = ascii_set(" \t\r\n")
 
 fn on_one_line(text: Str) -> Text {
   text.split_in(white_space).filter(word => word != "").join(" ")
 }
 
 fn expected_excerpt(text: Str, values: [Text]) -> Text {
-  whole = pseudonym(values[0], text)
-  var expected = ""
-  for at, part in on_one_line(with_pseudonyms(text, values) else return whole).split('|') {
-    expected.add(if at % 2 == 1 { part } else { with_pseudonyms(part, values) else return whole })
-  }
-
-  expected.replace("|", "")
+  on_one_line(with_pseudonyms(text, values) else pseudonym(values[0], text))
 }
 
 // There are few pieces, and they combine into escapes, so that a text can often be read two ways.
 const pieces: List<Text> = ["a", "a", "A", "%", "25", "%25", "%61", "6", "1", "+", " ", "é", "\n"]
-const runs: List<Text> = ["\n", "\t", "  ", "\r\n\t"]
+const runs: List<Text> = [" ", "\n", "\t", "  ", "\r\n\t"]
 
 fn draw_piece(edit rng: random.Rng) -> Text { pieces[rng.below(pieces.size)] }
 fn draw_run(edit rng: random.Rng) -> Text { runs[rng.below(runs.size)] }
@@ -125,6 +141,17 @@ fn respell(value: Str, edit rng: random.Rng) -> Text {
   spelled
 }
 
+// Puts a newly drawn run of white space between each of the text's words and the next.
+fn respace(text: Str, edit rng: random.Rng) -> Text {
+  var spaced = ""
+  for at, word in on_one_line(text).split(' ') {
+    if at > 0 { spaced.add(draw_run(edit rng)) }
+    spaced.add(word)
+  }
+
+  spaced
+}
+
 // The values are cut from one text, so that their copies often overlap, nest or coincide.
 fn draw_values(edit rng: random.Rng) -> List<Text> {
   source = List.filled_by(10, _ => draw_piece(edit rng))
@@ -138,12 +165,13 @@ fn draw_text(values: [Text], edit rng: random.Rng) -> Text {
   List
     .filled_by(rng.below(5), _ => {
       value = values[rng.below(values.size)]
-      match rng.below(9) {
+      match rng.below(11) {
         0 => value
         1 | 2 => respell(value, edit rng)
         3 => respell(value.last_bytes(rng.below(8)), edit rng)
         4 | 5 => value.replace("+", " ").replace(" ", draw_run(edit rng))
         6 => draw_run(edit rng)
+        7 | 8 => respell(respace(value, edit rng), edit rng)
         else => draw_piece(edit rng)
       }
     })
@@ -168,5 +196,31 @@ test "an ordinary text and an excerpt are written as the rules say" (seed: u64) 
     for at, part in excerpt.split_text("p_") {
       expect copies_in(if at == 0 { part } else { part[16..] }, values).is_empty()
     }
+  }
+}
+
+// This doesn't use the model above, so it doesn't share a mistake in the rules.
+test "a value's words are never readable, however it and the text are spaced" (seed: u64) {
+  var rng = random.new(seed)
+  id = "6f1c0a9e52d7"
+  for _ in 0..10 {
+    value = List
+      .filled_by(1 + rng.below(8), _ => if rng.below(3) == 0 {
+        draw_run(edit rng)
+      } else {
+        draw_piece(edit rng)
+      })
+      .join("")
+    if value.is_blank() { continue }
+    text = "<{respace(value, edit rng)}>"
+    (session, wrapped): (Personal, List<Field>) = if rng.below(2) == 0 {
+      (pseudolog.guard(wrap(id), [wrap(value)]), [])
+    } else {
+      (wrap(id), [field.personal("value", wrap(value))])
+    }
+
+    expect written(session, [field.text("note", text)] + wrapped) == pseudonym(id, text)
+    expect written(session, [field.excerpt("note", text)] + wrapped)
+      == if value.trim().size < 6 { pseudonym(id, text) } else { "<{pseudonym(id, value)}>" }
   }
 }
