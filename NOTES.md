@@ -1,9 +1,6 @@
 # Notes
 
 ## Open questions
-- Should a value that has a line break, a tab or two spaces in it be found when an excerpt spaces it
-  in another way? Today it isn't, since only a space and `+` are alike. So if `1 Elm Row\nLeeds` is
-  guarded, the excerpt `1 Elm Row\r\nLeeds` holds no copy, and is written as `1 Elm Row Leeds`.
 - Should a pseudonym keep a space beside it where its value begins or ends with white space? Today
   it stands in for the whole copy, that white space too, so it can touch the next word.
 
@@ -24,13 +21,20 @@
 9. An ordinary field that holds no copy is written unchanged.
 10. No excerpt is written with a tab, a carriage return, a line feed, two spaces in a row, or a
     space at either end.
+11. Changing the kind or amount of white space between a value's words, or at its ends, never makes
+    it readable on a line that wraps or guards it.
 
 ## Other rules
 - Rule 1 leaves out a chance match with the message, a field's name, the time, a pseudonym,
   `withheld` or an escape such as `\u00eb`, even one that runs on into an excerpt's own words.
+- A value's size, and the search for it, leave out the white space at its ends, so one that's empty
+  or all white space has no copies. A run of white space inside it matches any run in the text.
 - A copy of a value of six bytes or more is any stretch of text that spells it. ASCII case is
-  ignored, `+` and a space are alike, and any byte may be its `%XX` escape, in either case. A copy
-  of a shorter value is its exact bytes, and an empty value has none.
+  ignored, `+` and white space are alike, and any byte may be its `%XX` escape, in either case. A
+  copy of a shorter value has the exact bytes of its words, with real white space between them.
+- A long value's own `+` isn't white space, so it can't be left out. At either end it matches one
+  byte or escape, and elsewhere a run of white space too. Inside a value, `++` matches any run of
+  two or more, and so does a `+` with white space beside it.
 - Those allowances combine, so `%41` spells `a` and `%2B` spells a space. A `%` in the text may also
   stand for itself, and a copy may begin just after one, as in `LIKE '%31415926%'`. A value's own
   escapes aren't decoded, so `a%20b` in a value isn't spelled by `a b`.
@@ -40,7 +44,7 @@
   or one is of a value under six bytes, the excerpt is replaced whole. Touching isn't overlapping.
 - Between the copies of an excerpt as it was given, each run of spaces, tabs, carriage returns and
   line feeds is written as one space. A run at the excerpt's start or end is dropped, so one that's
-  all white space is the empty text, unless it holds a copy of a value that's white space too.
+  all white space is the empty text, unless it holds a copy of a value such as `++++++`.
 - Evening out can make a copy, as it makes `1 Elm Row` of `1 Elm\nRow`. Rule 1 outranks it, so each
   part between the first copies is searched again once it's evened out, by the same rules. A copy
   that's found then is replaced in place, or has the whole excerpt replaced.
@@ -60,7 +64,8 @@
   `period`. It isn't the `time` that the JSON logger adds.
 - A rotation may have any length above zero, and a line any number of values.
 - Periods count from the start of 1970 in UTC, so a rotation of 24 hours happens at midnight UTC.
-- Values are equal if their bytes are, so `Ann@example.com` and `ann@example.com` differ.
+- Values are equal if their bytes are, so `Ann@example.com` and `ann@example.com` differ, as do two
+  that are only spaced differently.
 - `new` fails with `InvalidName` if a name, once its ends are trimmed, has an ASCII control
   character or any of `, ; | * ? [ ] " ' \`. The failure holds the first such name, as it was given.
   A bad rotation is reported first. Every other name is accepted, even a blank one, and a field may

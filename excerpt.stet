@@ -3,8 +3,9 @@
 part proofs/excerpt
 
 import ./personal { Personal }
+import ./searched { Searched }
 import ./spacing { evened, is_one_line, is_single_spaced, is_word }
-import ./spelling { Scan, Searched, copy_in_part, is_copy }
+import ./spelling { Scan, copy_in_part, is_copy, is_long_value }
 
 // The text from `start` to `end` is a copy of the value at `position` in a list.
 internal data Stretch { start: Int, end: Int, position: Int }
@@ -30,7 +31,7 @@ internal fn remaining_copies(searched: Searched, values: [Personal]) -> List<Str
   claim (result is none) == must_go_whole(text, values)
   claim if result is some(copies) { are_remaining(copies, text, values) }
 
-  var copies = List<Stretch>(), covered = 0, scans = List.filled(values.size, Scan.new())
+  var copies = List<Stretch>(), covered = 0, scans = values.map(value => value.scan(searched))
   for start in 0..searched.text.size {
     invariant are_replaceable(copies, text, values) and cover(copies, text, start, values)
     invariant if copies.last() is some(last) {
@@ -79,7 +80,7 @@ fn longest_copy(
       }
     }
 
-    end = value.copy_end(searched, edit scans[position]) else continue
+    end = value.copy_end(searched, start, edit scans[position]) else continue
     is_better = match best {
       some(earlier) =>
         end > earlier.end or (end == earlier.end and value.equals(searched.text.bytes[start..end]))
@@ -160,7 +161,7 @@ internal spec fn must_go_whole(text: [u8], values: [Personal]) -> Bool {
 
 spec fn is_short_copy(text: [u8], start: Int, end: Int, values: [Personal]) -> Bool {
   any value in values {
-    value.contents().size < 6 and is_copy(text, start, end, value.contents())
+    not is_long_value(value.contents()) and is_copy(text, start, end, value.contents())
   }
 }
 
@@ -186,7 +187,7 @@ spec fn are_replaceable(copies: [Stretch], text: [u8], values: [Personal]) -> Bo
   are_apart(copies, text.size) and every found in copies {
     remains(text, found.start, found.end, values)
       and is_taken(found, text, values)
-      and values[found.position].contents().size >= 6
+      and is_long_value(values[found.position].contents())
   }
 }
 

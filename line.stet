@@ -9,8 +9,8 @@ import ./excerpt {
 import ./keyring { Secret }
 import ./name_path { NamePath }
 import ./personal { Personal, is_pseudonym, is_pseudonym_of }
+import ./searched { Searched }
 import ./spacing { even_out, evened, is_one_line, is_single_spaced }
-import ./spelling { Searched }
 
 internal type Plain = text(Text) | number(Int) | excerpt(Text)
 internal type Value = wrapped(Personal) | plain(Plain)

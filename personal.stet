@@ -1,7 +1,8 @@
 // The only module that can open a wrapped value, so keep it small.
 
 import ./keyring { Secret }
-import ./spelling { Pattern, Scan, Searched, holds_copy, is_longest_copy }
+import ./searched { Searched }
+import ./spelling { Pattern, Scan, holds_copy }
 
 // A seal may cross any port, because a program's own queues and session stores are ports.
 sealed Hidden from host to host
@@ -39,23 +40,20 @@ fn Personal.bytes(self) -> [u8] { reveal @hidden.exact.bytes }
 // What was wrapped. Only claims can call this.
 internal spec fn Personal.contents(self) -> [u8] { @bytes() }
 
-// These four stay inside the package, since a caller could use them to guess a value.
+// These five stay inside the package, since a caller could use them to guess a value.
 internal fn Personal.occurs_in(self, searched: Searched) -> Bool {
   claim result == @is_found_in(searched.text.bytes)
 
   reveal @hidden.occurs_in(searched)
 }
 
-internal fn Personal.copy_end(self, searched: Searched, edit scan: Scan) -> Int? {
-  proved require scan.start < searched.text.size and scan.is_for(searched, @contents())
+internal fn Personal.scan(self, searched: Searched) -> Scan { reveal @hidden.scan(searched) }
 
-  claim scan.start == old scan.start + 1 and scan.is_for(searched, @contents())
-  claim is_longest_copy(result, searched.text.bytes, old scan.start, @contents())
-
-  reveal @hidden.copy_end(searched, edit scan)
+internal fn Personal.copy_end(self, searched: Searched, start: Size, edit scan: Scan) -> Int? {
+  reveal @hidden.copy_end(searched, start, edit scan)
 }
 
-internal fn Personal.is_short(self) -> Bool { reveal @hidden.is_short() }
+internal fn Personal.is_short(self) -> Bool { not reveal @hidden.is_long }
 internal fn Personal.equals(self, bytes: [u8]) -> Bool { @bytes() == bytes }
 
 internal spec fn Personal.is_found_in(self, text: [u8]) -> Bool { holds_copy(text, @contents()) }

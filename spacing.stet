@@ -1,5 +1,7 @@
 // Evens out an excerpt's white space, so that it reads as one line of plain words.
 
+internal const white_space = ascii_set(" \t\r\n")
+
 // Returns the part of the text from `from` to `to`, with one space for each run of white space. A
 // run at either end of the whole text is dropped.
 internal fn even_out(text: Str, from: Int, to: Int) -> Text {
@@ -30,17 +32,13 @@ fn squeeze(part: [u8]) -> List<u8> {
     // A space at the end of what's written shows that this run already has its one.
     invariant (even.last() == ' ') == (at > 0 and is_white(part[at - 1]))
 
-    if byte is not ' ' | '\t' | '\r' | '\n' {
-      even.push(byte)
-    } else if even.last() != ' ' {
-      even.push(' ')
-    }
+    if not white_space.has(byte) { even.push(byte) } else if even.last() != ' ' { even.push(' ') }
   }
 
   even
 }
 
-spec fn is_white(byte: u8) -> Bool { byte == 32 or byte == 9 or byte == 13 or byte == 10 }
+internal spec fn is_white(byte: u8) -> Bool { byte == 32 or byte == 9 or byte == 13 or byte == 10 }
 
 // The first byte of each run of white space becomes a space, and the rest of the run goes.
 spec fn squeezed(part: [u8]) -> [u8] {

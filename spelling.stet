@@ -1,210 +1,181 @@
-// Finds the copies of a value in a text. The copy of a long value may be spelled in other ways.
+// Finds the copies of a value in a text. A copy may be spaced in another way, and that of a long
+// value may be spelled in other ways too.
 
 part proofs/spelling
 
-// A value of fewer bytes is only found by its exact bytes, or the state OR would be in every error.
+import ./searched { Searched, escape_at, escaped_byte, fold, follows_gap, is_escape, is_gap }
+import ./spacing { even_out, evened, is_white, white_space }
+
+// A value of fewer bytes keeps its case and isn't escaped, or the state OR would be in every error.
 const min_long_size = 6
 
-// A value, made ready to be searched for.
-internal type Pattern { internal readonly exact: Text, folded: List<u8>, has_percent: Bool }
-  claim @folded == @exact.bytes.map(byte => fold(byte)) and @has_percent == @exact.bytes.has('%')
+// A value, made ready to be searched for. `words` is the value evened out, and `inner_start` to
+// `inner_end` is the part of that inside any plus signs at its ends. `needle` is quick to look for,
+// and is wherever a copy is: in the decoded text, or for a short value in the text itself.
+internal type Pattern {
+  internal readonly exact: Text,
+  internal readonly is_long: Bool,
+  words: List<u8>,
+  inner_start: Int,
+  inner_end: Int,
+  needle: List<u8>,
+  has_percent: Bool,
+}
 
 internal fn Pattern.new(take exact: Text) -> Pattern {
   claim result.exact == old exact
 
-  Pattern { folded: exact.bytes.map(byte => fold(byte)), has_percent: exact.has('%'), exact }
+  is_long = exact.bytes.trim_chars(white_space).size >= min_long_size
+  words = even_out(exact, 0, exact.size).into_bytes()
+  Pattern {
+    is_long,
+    inner_start: words.skip(0, "+"),
+    inner_end: (words.find_last_where(byte => byte != '+') else -1) + 1,
+    needle: if is_long { fold_gaps(words) } else { copy words.cut(' ').0 },
+    has_percent: words.has('%'),
+    words,
+    exact,
+  }
 }
 
-internal fn Pattern.is_short(self) -> Bool { @exact.size < min_long_size }
-
-// A text, made ready to be searched. `decoded` is folded, and has one byte for each escape.
-internal type Searched { internal readonly text: Str, decoded: List<u8>, escapes: List<Size> }
-  claim is_decoding(@decoded, @text.bytes, @text.size)
-    and are_escapes(@escapes, @text.bytes, @text.size)
-
-internal fn Searched.new(text: Str) -> Searched {
-  claim result.text == text
-
-  var decoded = List<u8>(), escapes = List<Size>(), at = 0
-  decoded.reserve(text.size)
-  while at < text.size {
-    invariant 0 <= at <= text.size and not is_in_escape(text.bytes, at)
-
-    // Escapes can't overlap, since `%` isn't a digit. So reading from the start finds them all.
-    invariant is_decoding(decoded, text.bytes, at) and are_escapes(escapes, text.bytes, at)
-
-    if escape_at(text.bytes, at) is some(byte) {
-      decoded.push(fold(byte))
-      escapes.push(at)
-      at += 3
-    } else {
-      decoded.push(fold(text[at]))
-      at += 1
-    }
+fn fold_gaps(words: [u8]) -> List<u8> {
+  var folded = List<u8>()
+  folded.reserve(words.size)
+  for byte in words {
+    if fold(byte) != ' ' or folded.last() != ' ' { folded.push(fold(byte)) }
   }
 
-  Searched { text, decoded, escapes }
+  folded
 }
 
-// Returns whether any stretch of the text is a copy of the value. Trying each start would do, but
-// could take the two sizes multiplied, where a search of the decoded text takes their sum.
+// Returns whether any stretch of the text is a copy of the value.
 internal fn Pattern.occurs_in(self, searched: Searched) -> Bool {
   claim result == holds_copy(searched.text.bytes, @exact.bytes)
 
-  (text, value) = (searched.text.bytes, @exact.bytes)
-  if @is_short() {
-    prove if not value.is_empty() and text.find_bytes(value) is some(at) {
-      is_copy(text, at, at + value.size, value)
-    }
-
-    return not value.is_empty() and text.contains(value)
+  // Most values aren't in most texts, and this says so sooner.
+  if not @is_long {
+    if not searched.text.bytes.contains(@needle) { return false }
+  } else if searched.escapes.is_empty() and not searched.decoded.contains(@needle) {
+    return false
   }
 
-  proof decoding_adds_no_copy(self, searched)
-  if searched.decoded.contains(@folded) { return true }
-  proof decoding_keeps_copies(self, searched)
+  @next_start(searched, 0) < searched.text.size or @next_digit(searched, 0) < searched.text.size
+}
 
-  if @may_hold_escape(searched) {
-    for start in 0..text.size {
-      invariant every earlier in 0..start { not starts_spelling(text, earlier, value) }
+// Where a value's next copy begins, or the text's size if it has no more. Decoding hides a copy
+// that begins at one of an escape's digits, so the next of those is kept separately.
+internal type Scan { start: Size, digit: Size }
 
-      if is_spelled_at(text, start, value) { return true }
+internal fn Pattern.scan(self, searched: Searched) -> Scan {
+  Scan { start: @next_start(searched, 0), digit: @next_digit(searched, 0) }
+}
+
+// Returns where the longest copy that begins at `start` ends, and moves the scan past `start`.
+internal fn Pattern.copy_end(self, searched: Searched, start: Size, edit scan: Scan) -> Int? {
+  if scan.start > start and scan.digit > start { return none }
+  if scan.start <= start { scan.start = @next_start(searched, start + 1) }
+  if scan.digit <= start { scan.digit = @next_digit(searched, start + 1) }
+  @spelling_end(searched.text.bytes, start)
+}
+
+// Trying each start would do, but could take the two sizes multiplied, where a search for the
+// needle takes their sum.
+fn Pattern.next_start(self, searched: Searched, from: Size) -> Size {
+  text = searched.text.bytes
+  if @words.is_empty() { return text.size }
+  var at = from
+  while at < text.size {
+    at = @next_needle(searched, at) else break
+    if not @extends_back(text, at) and @spelling_end(text, at) is not none { return at }
+    at += 1
+  }
+
+  text.size
+}
+
+fn Pattern.next_needle(self, searched: Searched, from: Size) -> Size? {
+  if not @is_long {
+    return from + try searched.text.bytes[from..].find_bytes(@needle)
+  }
+
+  // One of the text's escapes might be part of the value, which decoding would hide.
+  if @has_percent and not searched.escapes.is_empty() { return from }
+  searched.find_decoded(@needle, from)
+}
+
+// A value such as `+ 44 7700` has a copy from each byte of a long run, all inside the first one.
+// Following each of them would take the square of the run's size.
+fn Pattern.extends_back(self, text: [u8], at: Size) -> Bool {
+  @is_long and @words.get(@inner_start) == ' ' and follows_gap(text, at)
+}
+
+fn Pattern.next_digit(self, searched: Searched, from: Size) -> Size {
+  (text, escapes) = (searched.text.bytes, searched.escapes[..])
+  if escapes.is_empty() or not @is_long or @words[0].to_digit(16) is none { return text.size }
+  for escape in escapes[escapes.partition_point(at => at + 2 < from)..] {
+    for at in max(escape + 1, from)..escape + 3 {
+      if @spelling_end(text, at) is not none { return at }
     }
   }
 
-  // Decoding also hides a copy that begins at one of an escape's digits.
-  searched.escapes.any(
-    at => is_spelled_at(text, at + 1, value) or is_spelled_at(text, at + 2, value)
-  )
+  text.size
 }
 
-// How far a search for one value has got. `start` is in the text, and `index` is the same place in
-// the decoded text, where the value doesn't appear again before `next_match`.
-internal type Scan { internal readonly start: Size, index: Size, next_match: Int }
-
-internal fn Scan.new() -> Scan {
-  claim result.is_new()
-
-  Scan { start: 0, index: 0, next_match: -1 }
-}
-
-// Returns where the longest copy that begins at the scan's start ends, and moves on by one byte.
-internal fn Pattern.copy_end(self, searched: Searched, edit scan: Scan) -> Int? {
-  proved require scan.start < searched.text.size and scan.is_for(searched, @exact.bytes)
-
-  claim scan.start == old scan.start + 1 and scan.is_for(searched, @exact.bytes)
-  claim is_longest_copy(result, searched.text.bytes, old scan.start, @exact.bytes)
-
-  proof decoding_keeps_copies(self, searched)
-  (text, value) = (searched.text.bytes, @exact.bytes)
-  (start, index) = (scan.start, scan.index)
-  is_digit = is_escape_digit(text, start)
-  scan.start += 1
-  if not is_digit { scan.index += 1 }
-
-  if @is_short() {
-    return if not value.is_empty() and text[start..].starts_with(value) {
-      start + value.size
-    } else {
-      none
-    }
-  }
-
-  if not is_digit and not @may_hold_escape(searched) {
-    if scan.next_match < index {
-      rest = searched.decoded[index..]
-      scan.next_match = index + (rest.find_bytes(@folded) else rest.size)
-    }
-
-    if scan.next_match > index { return none }
-  }
-
-  spelling_end(text, start, value)
-}
-
-// One of the text's escapes might be part of the value, which decoding would hide.
-fn Pattern.may_hold_escape(self, searched: Searched) -> Bool {
-  @has_percent and not searched.escapes.is_empty()
-}
-
-fn is_escape_digit(text: [u8], at: Size) -> Bool {
-  claim result == is_in_escape(text, at)
-
-  (at >= 1 and escape_at(text, at - 1) is not none)
-    or (at >= 2 and escape_at(text, at - 2) is not none)
-}
-
-fn is_spelled_at(text: [u8], start: Size, value: [u8]) -> Bool {
-  claim result == starts_spelling(text, start, value)
-
-  spelling_end(text, start, value) is not none
-}
+// The text up to `at` spells the first `done` bytes of a value's words.
+data Reading { at: Int, done: Int }
 
 // Returns where the longest spelling of the value that begins at `start` ends. There may be
 // several, since `%25` may be a percent sign's escape or three bytes of the value.
-fn spelling_end(text: [u8], start: Size, value: [u8]) -> Int? {
+fn Pattern.spelling_end(self, text: [u8], start: Size) -> Int? {
   require start <= text.size
 
-  claim every end in 0..=text.size {
-    if spells(text, start, end, value, 0) { result is some(furthest) and end <= furthest }
-  }
-
-  claim if result is some(end) { spells(text, start, end, value, 0) }
-
-  // Where both readings fit, the escape is kept in `untried` until the other has been followed.
-  var at: Int = start, done = 0, untried = List<(Int, Int)>(), furthest: Int? = none
+  var at: Int = start, done = 0, untried = List<Reading>(), furthest: Int? = none
   loop {
-    invariant 0 <= at <= text.size and 0 <= done <= value.size
-
-    // Every reading that's being followed is a true one, and none that could end further is lost.
-    invariant leads_to_spelling(text, start, value, at, done)
-    invariant every other in untried {
-      0 <= other.0 <= text.size
-        and 0 <= other.1 <= value.size
-        and leads_to_spelling(text, start, value, other.0, other.1)
-    }
-
-    invariant every end in 0..=text.size {
-      if spells(text, start, end, value, 0) {
-        (furthest is some(found) and end <= found)
-          or spells(text, at, end, value, done)
-          or any other in untried { spells(text, other.0, end, value, other.1) }
-      }
-    }
-
-    if done == value.size {
+    if done == @words.size {
       furthest = max(furthest else at, at)
     } else if at < text.size {
-      wanted = fold(value[done])
-      if escape_at(text, at) is some(byte) and fold(byte) == wanted {
-        untried.push((at + 3, done + 1))
+      (byte, wanted) = (text[at], fold(@words[done]))
+      repeats = wanted == ' ' and @takes_more(text, at, done)
+      if escape_at(text, at) is some(escaped) and fold(escaped) == wanted and @is_long {
+        add_reading(edit untried, Reading { at: at + 3, done: done + 1 })
+        if repeats { add_reading(edit untried, Reading { at: at + 3, done }) }
       }
 
-      if fold(text[at]) == wanted {
+      if fold(byte) == wanted and (@is_long or is_exactly(byte, @words[done])) {
+        if repeats { add_reading(edit untried, Reading { at: at + 1, done }) }
         at += 1
         done += 1
-        continue
+        if untried.is_empty() { continue }
+        add_reading(edit untried, Reading { at, done })
       }
     }
 
     next = untried.pop() else return furthest
-    at = next.0
-    done = next.1
+    at = next.at
+    done = next.done
   }
 }
 
-// Bytes that are alike fold to the same one.
-fn fold(byte: u8) -> u8 {
-  if byte == '+' { ' ' } else { byte.lower_ascii() }
+// The reading that's furthest behind goes last and is tried next, so that two which meet are only
+// followed once. Otherwise `%20 %20 %20 …` would have exponentially many.
+fn add_reading(edit untried: List<Reading>, reading: Reading) {
+  place = untried.partition_point(other => (other.at, other.done) > (reading.at, reading.done))
+  if untried.get(place) != reading { untried.insert(place, reading) }
 }
 
-// Returns the byte that's written as `%XX` at a position.
-fn escape_at(text: [u8], at: Size) -> u8? {
-  claim (result is not none) == is_escape(text, at)
-  claim if result is some(byte) { byte == escaped_byte(text, at) }
+fn is_exactly(byte: u8, wanted: u8) -> Bool {
+  byte == wanted or (wanted == ' ' and white_space.has(byte))
+}
 
-  if at + 3 > text.size or text[at] != '%' { return none }
-  u8(16 * (try text[at + 1].to_digit(16)) + (try text[at + 2].to_digit(16)))
+// Returns whether the space or plus sign that's spelled at `at` may take what follows too.
+fn Pattern.takes_more(self, text: [u8], at: Size, done: Size) -> Bool {
+  byte = @words[done]
+  if not @is_long { return byte == ' ' }
+  if not (@inner_start <= done < @inner_end) { return false }
+  if done + 1 < @inner_end and fold(@words[done + 1]) == ' ' { return false }
+  byte == ' '
+    or fold(@words[done - 1]) == ' '
+    or (at + 1 < text.size and white_space.has(text[at]) and white_space.has(text[at + 1]))
 }
 
 internal spec fn holds_copy(text: [u8], value: [u8]) -> Bool {
@@ -213,54 +184,75 @@ internal spec fn holds_copy(text: [u8], value: [u8]) -> Bool {
   }
 }
 
-// `found` is where the longest copy that begins at `start` ends, or none if no copy begins there.
-internal spec fn is_longest_copy(found: Int?, text: [u8], start: Int, value: [u8]) -> Bool {
-  (if found is some(longest) { is_copy(text, start, longest, value) } else { true })
-    and every end in 0..=text.size {
-      if is_copy(text, start, end, value) { found is some(longest) and end <= longest }
-    }
-}
-
 // The stretch of the text from `start` to `end` is a copy of the value.
 internal spec fn is_copy(text: [u8], start: Int, end: Int, value: [u8]) -> Bool {
-  claim if result { 0 <= start < end <= text.size and end - start >= value.size }
+  claim if result { 0 <= start < end <= text.size }
 
-  if value.size >= 6 {
-    spells(text, start, end, value, 0)
-  } else {
-    value.size > 0 and end == start + value.size and appears_at(text, value, start)
+  words = evened(value, 0, value.size)
+  words.size > 0 and spells(text, start, end, words, 0, is_long_value(value))
+}
+
+// It has six bytes or more, apart from any white space at its ends.
+internal spec fn is_long_value(value: [u8]) -> Bool {
+  any first in 0..value.size {
+    any last in first + 5..value.size { not is_white(value[first]) and not is_white(value[last]) }
   }
 }
 
-// The stretch from `at` to `end` spells all but the first `done` bytes of the value. Each is
-// written as a byte that's like it, or as the escape of one.
-spec fn spells(text: [u8], at: Int, end: Int, value: [u8], done: Int) -> Bool {
-  claim if result { 0 <= at and at + value.size - done <= end <= text.size }
-  decreases value.size - done
+// The stretch from `at` to `end` spells all but the first `done` bytes of a value's words. Each is
+// written as one byte or one escape, or as several if it may repeat.
+spec fn spells(text: [u8], at: Int, end: Int, words: [u8], done: Int, is_long: Bool) -> Bool {
+  claim if result { 0 <= at and at + words.size - done <= end <= text.size }
+  decreases text.size - at
 
-  if not (0 <= at <= end <= text.size and 0 <= done <= value.size) { return false }
-  if done == value.size { return at == end }
-  (at < end and is_alike(text[at], value[done]) and spells(text, at + 1, end, value, done + 1))
-    or (is_escape(text, at)
-      and is_alike(escaped_byte(text, at), value[done])
-      and spells(text, at + 3, end, value, done + 1))
+  if not (0 <= at <= end <= text.size and 0 <= done <= words.size) { return false }
+  if done == words.size { return at == end }
+  repeats = may_repeat(text, at, words, done, is_long)
+  (is_written_plainly(text, at, words[done], is_long)
+      and (spells(text, at + 1, end, words, done + 1, is_long)
+        or (repeats and spells(text, at + 1, end, words, done, is_long))))
+    or (is_long
+      and is_written_escaped(text, at, words[done])
+      and (spells(text, at + 3, end, words, done + 1, is_long)
+        or (repeats and spells(text, at + 3, end, words, done, is_long))))
 }
 
-spec fn is_escape(text: [u8], at: Int) -> Bool {
-  0 <= at
-    and at + 3 <= text.size
-    and text[at] == '%'
-    and digit_of(text[at + 1]) < 16
-    and digit_of(text[at + 2]) < 16
+spec fn is_written_plainly(text: [u8], at: Int, byte: u8, is_long: Bool) -> Bool {
+  0 <= at < text.size
+    and if is_long {
+      is_alike(text[at], byte)
+    } else {
+      text[at] == byte or (byte == ' ' and is_white(text[at]))
+    }
 }
 
-spec fn escaped_byte(text: [u8], at: Int) -> Int {
-  if is_escape(text, at) { 16 * digit_of(text[at + 1]) + digit_of(text[at + 2]) } else { 0 }
+spec fn is_written_escaped(text: [u8], at: Int, byte: u8) -> Bool {
+  is_escape(text, at) and is_alike(escaped_byte(text, at), byte)
 }
 
-// They're equal, or one letter in its two cases, or a plus sign and a space.
+// A run of spaces and plus signs in a long value matches any that's at least as long, so its last
+// byte repeats. But a plus sign by itself only repeats over white space, and one at an end never.
+spec fn may_repeat(text: [u8], at: Int, words: [u8], done: Int, is_long: Bool) -> Bool {
+  0 <= done < words.size
+    and if is_long {
+      is_inner_gap(words, done)
+        and not is_inner_gap(words, done + 1)
+        and (words[done] == ' '
+          or (done > 0 and is_gap(words[done - 1]))
+          or (0 <= at < text.size - 1 and is_white(text[at]) and is_white(text[at + 1])))
+    } else {
+      words[done] == ' '
+    }
+}
+
+spec fn is_inner_gap(words: [u8], at: Int) -> Bool {
+  0 <= at < words.size
+    and is_gap(words[at])
+    and (any before in 0..at + 1 { words[before] != '+' })
+    and (any after in at..words.size { words[after] != '+' })
+}
+
+// They're equal, or one letter in its two cases, or each is a plus sign or white space.
 spec fn is_alike(a: Int, b: Int) -> Bool {
-  a == b
-    or ('A' <= min(a, b) <= 'Z' and max(a, b) == min(a, b) + 32)
-    or (min(a, b) == ' ' and max(a, b) == '+')
+  a == b or ('A' <= min(a, b) <= 'Z' and max(a, b) == min(a, b) + 32) or (is_gap(a) and is_gap(b))
 }

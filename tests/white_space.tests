@@ -143,19 +143,21 @@ test "if evening out makes a short copy or two that overlap, the given text is r
 }
 
 test "a value with white space of its own is found as it was given" {
-  value = each("1 Elm Row\r\nLeeds", "Zoë  Smith", " bob@example.com\n", "\n\n\n\n\n\n")
+  value = each("1 Elm Row\r\nLeeds", "Zoë  Smith")
   expect as_excerpt("to\n({value})\n", [value]) == "to ({pseudonym(value)})"
   expect as_excerpt(value, [value]) == pseudonym(value)
 }
 
-test "a pseudonym stands in for the white space at its value's ends" {
-  expect as_excerpt("to Zoë Smith\nnow", ["Zoë Smith\n"]) == "to {pseudonym("Zoë Smith\n")}now"
+test "a pseudonym doesn't stand in for the white space at its value's ends" {
+  expect as_excerpt("to Zoë Smith\nnow", ["Zoë Smith\n"]) == "to {pseudonym("Zoë Smith\n")} now"
+  value = " bob@example.com\n"
+  expect as_excerpt("to\n({value})\n", [value]) == "to ( {pseudonym(value)} )"
+  expect as_excerpt(value, [value]) == pseudonym(value)
 }
 
-test "a value isn't found with other white space, nor across a copy that was found first" {
-  expect as_excerpt("1 Elm Row\r\nLeeds", ["1 Elm Row\nLeeds"]) == "1 Elm Row Leeds"
-  expect as_excerpt("1 Elm\nRow, London", ["London", "1 Elm Row, London"])
-    == "1 Elm Row, {pseudonym("London")}"
+test "a long value that's all white space has no copies" {
+  value = "\n\n\n\n\n\n"
+  expect as_excerpt("to\n({value})\n", [value]) == "to ( )" and as_excerpt(value, [value]) == ""
 }
 
 test "what's put in isn't searched again once the excerpt is evened out" {
