@@ -45,9 +45,6 @@
 - Between the copies of an excerpt as it was given, each run of spaces, tabs, carriage returns and
   line feeds is written as one space. A run at the excerpt's start or end is dropped, so one that's
   all white space is the empty text, unless it holds a copy of a value such as `++++++`.
-- Evening out can make a copy, as it makes `1 Elm Row` of `1 Elm\nRow`. Rule 1 outranks it, so each
-  part between the first copies is searched again once it's evened out, by the same rules. A copy
-  that's found then is replaced in place, or has the whole excerpt replaced.
 - An excerpt that's replaced whole gets the pseudonym of its text as it was given.
 - A stretch that's a copy of several values takes the one that it equals exactly, or else the first
   of the id, the guarded values in the order attached, and the line's wrapped fields in order.

@@ -10,19 +10,6 @@ import ./spelling { Scan, copy_in_part, is_copy, is_long_value }
 // The text from `start` to `end` is a copy of the value at `position` in a list.
 internal data Stretch { start: Int, end: Int, position: Int }
 
-// Returns the text with each copy replaced by its value's mask, or none if it has to be replaced
-// whole.
-internal fn replace_copies(searched: Searched, values: [Personal], masks: [Text]) -> Text? {
-  require masks.size == values.size
-
-  claim (result is none) == must_go_whole(searched.text.bytes, values)
-  claim if result is some(written) {
-    is_replaced(written.bytes, searched.text.bytes, values, masks)
-  }
-
-  splice(searched.text, try remaining_copies(searched, values), masks)
-}
-
 // Returns the copies that aren't inside a longer one, in order. It's none if two overlap, since one
 // would have to be cut, or if one is short, since the letters around it would give it away.
 internal fn remaining_copies(searched: Searched, values: [Personal]) -> List<Stretch>? {
@@ -93,22 +80,6 @@ fn longest_copy(
   best
 }
 
-fn splice(text: Str, copies: [Stretch], masks: [Text]) -> Text {
-  proved require are_apart(copies, text.size)
-    and every found in copies { 0 <= found.position < masks.size }
-
-  claim result.bytes == spliced(text.bytes, text.size, copies, masks)
-
-  var written = "", done = 0
-  for found in copies {
-    written.add(text[done..found.start])
-    written.add(masks[found.position])
-    done = found.end
-  }
-
-  written + text[done..]
-}
-
 // The copies cut a text into parts. Part `at` ends where copy `at` begins, and the last part ends
 // with the text.
 internal fn part_start(copies: [Stretch], at: Int) -> Int {
@@ -171,14 +142,6 @@ spec fn is_overlapped(text: [u8], start: Int, end: Int, values: [Personal]) -> B
   }
 }
 
-// `written` is the text with a mask in place of some copies, which have every other copy inside
-// them.
-internal spec fn is_replaced(written: [u8], text: [u8], values: [Personal], masks: [Text]) -> Bool {
-  any copies: List<Stretch> {
-    are_remaining(copies, text, values) and written == spliced(text, text.size, copies, masks)
-  }
-}
-
 internal spec fn are_remaining(copies: [Stretch], text: [u8], values: [Personal]) -> Bool {
   are_replaceable(copies, text, values) and cover(copies, text, text.size, values)
 }
@@ -207,14 +170,6 @@ spec fn cover(copies: [Stretch], text: [u8], limit: Int, values: [Personal]) -> 
       }
     }
   }
-}
-
-// The text up to `end`, with a mask in place of each of the copies.
-spec fn spliced(text: [u8], end: Int, copies: [Stretch], masks: [Text]) -> [u8] {
-  last = copies.last() else return text.slice(0, end) else []
-  spliced(text, last.start, copies[..copies.size - 1], masks)
-    + (masks.get(last.position) else "").bytes
-    + (text.slice(last.end, end) else [])
 }
 
 // What's between two copies, or between one and an end of the text, once it's evened out.
@@ -254,29 +209,4 @@ spec fn is_taken(found: Stretch, text: [u8], values: [Personal]) -> Bool {
           position >= found.position and value.contents() != text[found.start..found.end]
         }
       })
-}
-
-// `written` is made of masks and parts of the text, and none of those parts holds any of the
-// values.
-internal spec fn keeps_no_copy(
-  written: [u8],
-  text: [u8],
-  values: [Personal],
-  masks: [Text],
-) -> Bool {
-  any copies: List<Stretch> {
-    are_apart(copies, text.size)
-      and written == spliced(text, text.size, copies, masks)
-      and leave_no_copy(copies, text, values)
-  }
-}
-
-spec fn leave_no_copy(copies: [Stretch], text: [u8], values: [Personal]) -> Bool {
-  every from in 0..=text.size {
-    every to in from..=text.size {
-      if every found in copies { found.end <= from or to <= found.start } {
-        every value in values { not value.is_found_in(text[from..to]) }
-      }
-    }
-  }
 }

@@ -2,9 +2,8 @@
 
 import system { LogField, LogLevel, LogRecord, LogValue }
 import ./excerpt {
-  Stretch, are_apart, are_remaining, even_part, is_replaced, join_parts, joined, keeps_no_copy,
-  nothing_replaced, must_go_whole, part_end, part_has_no_copy, part_start, remaining_copies,
-  replace_copies, replacing_keeps_no_copy, replacing_keeps_spacing,
+  Stretch, are_apart, are_remaining, even_part, join_parts, joined, must_go_whole, part_end,
+  part_has_no_copy, part_start, remaining_copies,
 }
 import ./keyring { Secret }
 import ./name_path { NamePath }
@@ -100,8 +99,7 @@ internal fn write(
       if entry.value is :plain(plain) and not repeats_wrapped(plain.as_read(), session, entries) {
         written = record.fields[3 + at].value
         if plain is :excerpt(given) {
-          even = evened(given.bytes, 0, given.size)
-          repeats_wrapped(even, session, entries) or (written is :text(text) and text.bytes == even)
+          written is :text(text) and text.bytes == evened(given.bytes, 0, given.size)
         } else {
           is_unchanged(written, plain)
         }
@@ -200,8 +198,7 @@ fn written_excerpt(text: Str, session: Personal, hidden: [Personal], secret: Sec
   masked_in_place(text, session, hidden, secret) else mask(Personal.wrap(text), session, secret)
 }
 
-// Returns none if the excerpt has to be replaced whole. It's searched before it's evened out, which
-// would hide the copy of a value that has a line break of its own.
+// Returns none if the excerpt has to be replaced whole.
 fn masked_in_place(text: Str, session: Personal, hidden: [Personal], secret: Secret?) -> Text? {
   claim match result {
     some(written) => is_in_place(written, text, hidden, session, secret)
@@ -216,74 +213,11 @@ fn masked_in_place(text: Str, session: Personal, hidden: [Personal], secret: Sec
   copies = try remaining_copies(searched, found)
   var parts = List<Text>()
   for at in 0..copies.size + 1 {
-    invariant parts.size == at and every done, part in parts {
-      given = even_part(text.bytes, copies, done)
-      is_masked_part(part, given, hidden, session, secret)
-        and is_scrubbed_part(part, given, hidden)
-        and is_single_spaced(part.bytes)
-    }
-
-    invariant if at > 0 {
-      parts[0].bytes.first() != ' ' and is_evened_if_clean(parts[0], text, hidden)
-    }
-
-    invariant if at > copies.size { parts[copies.size].bytes.last() != ' ' }
-
     proof part_has_no_copy(copies, text.bytes, hidden, at)
-    (from, to) = (part_start(copies, at), part_end(copies, at, text.size))
-    prove if is_clean(text, hidden) {
-      found.is_empty()
-        and copies.is_empty()
-        and found_in(evened(text.bytes, from, to), hidden).is_empty()
-    }
-
-    parts.push(try written_part(text, from, to, session, hidden, secret))
+    parts.push(even_out(text, part_start(copies, at), part_end(copies, at, text.size)))
   }
 
   join_parts(parts, copies, found.map(value => mask(value, session, secret)))
-}
-
-// Evening out can make a copy, as where a line break splits an address. So a part that it changes
-// is searched again.
-fn written_part(
-  text: Str,
-  from: Int,
-  to: Int,
-  session: Personal,
-  hidden: [Personal],
-  secret: Secret?,
-) -> Text? {
-  spec part = evened(text.bytes, from, to)
-
-  proved require 0 <= from <= to <= text.size
-    and every value in hidden { not value.is_found_in(text.bytes[from..to]) }
-
-  claim (result is none) == must_go_whole(part, found_in(part, hidden))
-  claim if result is some(written) {
-    is_masked_part(written, part, hidden, session, secret)
-      and is_scrubbed_part(written, part, hidden)
-      and (written.bytes == part or not found_in(part, hidden).is_empty())
-      and is_single_spaced(written.bytes)
-      and (from > 0 or written.bytes.first() != ' ')
-      and (to < text.size or written.bytes.last() != ' ')
-  }
-
-  even = even_out(text, from, to)
-  if even.bytes == text.bytes[from..to] {
-    prove found_in(part, hidden).is_empty()
-    proof nothing_replaced(part, found_in(part, hidden), [])
-    proof replacing_keeps_no_copy(part, part, hidden, [])
-    prove are_masks([], found_in(part, hidden), session, secret)
-    return even
-  }
-
-  searched = Searched.new(even)
-  found = hidden.filter(value => value.occurs_in(searched))
-  masks = found.map(value => mask(value, session, secret))
-  written = try replace_copies(searched, found, masks)
-  proof replacing_keeps_no_copy(written.bytes, part, hidden, masks)
-  proof replacing_keeps_spacing(written.bytes, part, found, masks)
-  written
 }
 
 fn Plain.to_text(self) -> Text {
@@ -332,18 +266,11 @@ spec fn is_excerpt(
     or is_in_place(written, given, hidden, session, secret)
 }
 
-// The rules rule out replacing the copies in the given text, or in a part that's been evened out.
 spec fn goes_whole(given: [u8], hidden: [Personal]) -> Bool {
-  must_go_whole(given, found_in(given, hidden)) or any copies: List<Stretch> {
-    are_remaining(copies, given, found_in(given, hidden)) and any at in 0..=copies.size {
-      part = even_part(given, copies, at)
-      must_go_whole(part, found_in(part, hidden))
-    }
-  }
+  must_go_whole(given, found_in(given, hidden))
 }
 
-// Each copy in the given text has its mask. The parts around those are evened out, and then each
-// copy in a part has its mask too.
+// Each copy has its mask, and the parts around those are evened out.
 spec fn is_in_place(
   written: Str,
   given: Str,
@@ -352,29 +279,14 @@ spec fn is_in_place(
   secret: Secret?,
 ) -> Bool {
   found = found_in(given.bytes, hidden)
-  not must_go_whole(given.bytes, found)
+  not goes_whole(given.bytes, hidden)
     and any copies: List<Stretch>, parts: List<Text>, masks: List<Text> {
       are_remaining(copies, given.bytes, found)
         and are_masks(masks, found, session, secret)
         and parts.size == copies.size + 1
         and written.bytes == joined(parts, copies, masks)
-        and every at, part in parts {
-          is_masked_part(part, even_part(given.bytes, copies, at), hidden, session, secret)
-        }
+        and every at, part in parts { part.bytes == even_part(given.bytes, copies, at) }
     }
-}
-
-spec fn is_masked_part(
-  written: Str,
-  part: [u8],
-  hidden: [Personal],
-  session: Personal,
-  secret: Secret?,
-) -> Bool {
-  found = found_in(part, hidden)
-  not must_go_whole(part, found) and any masks: List<Text> {
-    are_masks(masks, found, session, secret) and is_replaced(written.bytes, part, found, masks)
-  }
 }
 
 spec fn are_masks(masks: [Text], values: [Personal], session: Personal, secret: Secret?) -> Bool {
@@ -396,23 +308,13 @@ spec fn is_scrubbed(written: Str, given: Str, hidden: [Personal]) -> Bool {
       and parts.size == copies.size + 1
       and written.bytes == joined(parts, copies, masks)
       and every at, part in parts {
-        is_scrubbed_part(part, even_part(given.bytes, copies, at), hidden)
+        part.bytes == even_part(given.bytes, copies, at) and is_clean(part, hidden)
       }
   }
 }
 
-spec fn is_scrubbed_part(written: Str, part: [u8], hidden: [Personal]) -> Bool {
-  any masks: List<Text> {
-    masks.all(text => is_pseudonym(text) or text == "withheld")
-      and keeps_no_copy(written.bytes, part, hidden, masks)
-  }
-}
-
-// It holds no copy, as it was given or once it's evened out.
-spec fn is_clean(given: Str, hidden: [Personal]) -> Bool {
-  every value in hidden {
-    not value.is_found_in(given.bytes) and not value.is_found_in(evened(given.bytes, 0, given.size))
-  }
+spec fn is_clean(text: Str, hidden: [Personal]) -> Bool {
+  every value in hidden { not value.is_found_in(text.bytes) }
 }
 
 spec fn is_evened_if_clean(written: Str, given: Str, hidden: [Personal]) -> Bool {

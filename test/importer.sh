@@ -124,7 +124,7 @@ run 'reply = "550 no such\r\n\tmailbox ann@example.com;\r\n".repeat(30_000)
 test "$(grep -o '550 no such mailbox p_[a-z]\{16\};[ "]' lines.log | wc -l)" -eq 30000
 grep -q ' gap="a b" reply="550 .*;"$' lines.log
 
-# An excerpt of 11 MB has the 300,000 copies that evening out makes replaced too.
+# An excerpt of 11 MB has its 300,000 copies that span a line break replaced too.
 run 'reply = "no 1 Elm\r\n\tRow for ann@example.com;\n".repeat(300_000)
     signed_in = pseudolog.guard(session, [email, pseudolog.wrap("1 Elm Row")])
     pseudolog.info(signed_in, "sent", [field.excerpt("reply", reply)])'

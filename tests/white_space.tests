@@ -119,7 +119,7 @@ test "a long excerpt, and a long run, are evened out" {
   expect as_excerpt("a{" ".repeat(1_000_000)}b") == "a b"
 }
 
-test "a copy that evening out makes is replaced too" {
+test "a copy that's spaced another way is replaced too" {
   given = each("1 Elm\r\n\tRow", "1  ELM  ROW", "1+Elm\n%52ow")
   expect as_excerpt("no {given} for ann@example.com\n", ["1 Elm Row"])
     == "no {pseudonym("1 Elm Row")} for {pseudonym("ann@example.com")}"
@@ -137,7 +137,7 @@ test "so is one of a wrapped field or of the id, or of a value with a plus sign"
     == reply_of(spaced, [field.personal("reply", spaced)])
 }
 
-test "if evening out makes a short copy or two that overlap, the given text is replaced whole" {
+test "if such a copy is short or two of them overlap, the given text is replaced whole" {
   given = each("for A\nLi, ann@example.com\n", "at 1\nElm Row,\nLeeds")
   expect as_excerpt(given, ["A Li", "1 Elm Row", "Elm Row, Leeds"]) == pseudonym(given)
 }
