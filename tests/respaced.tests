@@ -51,3 +51,13 @@ test "white space at a value's ends doesn't count toward its size" {
   expect as_excerpt("hello Ann", guarded) == pseudonym("hello Ann")
   expect as_excerpt("hello ANN", guarded) == "hello ANN"
 }
+
+test "white space that's read as a value's plus sign stays outside its pseudonym" {
+  guarded = ["+447700900123", "ann@example.com"]
+  (phone, email) = (pseudonym(guarded[0]), pseudonym(guarded[1]))
+  expect as_excerpt("invalid number\n447700900123 rejected", guarded)
+    == "invalid number {phone} rejected"
+  expect as_excerpt("failed:\n\tann@example.com\n\t447700900123\n", guarded)
+    == "failed: {email} {phone}"
+  expect as_excerpt("to=+447700900123", guarded) == "to={phone}"
+}
