@@ -103,7 +103,9 @@ fn with_pseudonyms(text: Str, values: [Text]) -> Text? {
     copied = values.filter(value => is_copy(stretch.bytes, value))
     if copied.any(value => value.trim_chars(white_space).size < 6) { return none }
     value = if copied.has(stretch) { stretch } else { copied[0] }
-    expected.replace_range(found.start, found.end, pseudonym(values[0], value))
+    before = if white_space.has(stretch[0]) { " " } else { "" }
+    after = if white_space.has(stretch[stretch.size - 1]) { " " } else { "" }
+    expected.replace_range(found.start, found.end, "{before}{pseudonym(values[0], value)}{after}")
   }
 
   expected
@@ -223,4 +225,34 @@ test "a value's words are never readable, however it and the text are spaced" (s
     expect written(session, [field.excerpt("note", text)] + wrapped)
       == if value.trim().size < 6 { pseudonym(id, text) } else { "<{pseudonym(id, value)}>" }
   }
+}
+
+// Each value has a plus sign or white space at an end, which its quotation has lost or kept.
+test "words and copies that white space kept apart are written one space apart" (seed: u64) {
+  var rng = random.new(seed)
+  id = "6f1c0a9e52d7"
+  ends = ["", "+", "++", "+ ", " +", " ", "\r\n"]
+  values =
+    List.filled_by(3, n => "{ends[rng.below(ends.size)]}4477 0{n}{ends[rng.below(ends.size)]}")
+  var text = "", expected = List<Text>()
+  for _ in 0..rng.below(6) {
+    value = values[rng.below(values.size)]
+    (given, shown) = match rng.below(3) {
+      0 => ("word", "word")
+      1 => (value, pseudonym(id, value))
+      else => (value.replace("+", draw_run(edit rng)), pseudonym(id, value))
+    }
+
+    text.add("{given}{draw_run(edit rng)}")
+    expected.push(shown)
+  }
+
+  session = pseudolog.guard(wrap(id), values.map(value => wrap(value)))
+  excerpt = written(session, [field.excerpt("note", text)])
+  expect excerpt
+    == if with_pseudonyms(text, [id] + values) is none {
+      pseudonym(id, text)
+    } else {
+      expected.join(" ")
+    }
 }
