@@ -1,8 +1,7 @@
 # Notes
 
 ## Open questions
-- Should a pseudonym keep a space beside it where its value begins or ends with white space? Today
-  it stands in for the whole copy, that white space too, so it can touch the next word.
+None.
 
 ## Rules that must always hold
 1. No line holds a copy of its session's id, of a value that its session guards, or of one of its
@@ -17,7 +16,8 @@
    either the logger won't start, or that field is refused when it's unwrapped.
 8. Apart from white space and what a pseudonym stands in for, an excerpt keeps all of its text, in
    order, and words that were apart stay apart. Unless it's replaced whole, each copy shows the
-   pseudonym that its value has as a wrapped field in that session and period.
+   pseudonym that its value has as a wrapped field in that session and period, and white space that
+   stood between a copy and a word, or between two copies, is written as one space.
 9. An ordinary field that holds no copy is written unchanged.
 10. No excerpt is written with a tab, a carriage return, a line feed, two spaces in a row, or a
     space at either end.
@@ -45,6 +45,8 @@
 - Between the copies of an excerpt as it was given, each run of spaces, tabs, carriage returns and
   line feeds is written as one space. A run at the excerpt's start or end is dropped, so one that's
   all white space is the empty text, unless it holds a copy of a value such as `++++++`.
+- White space at a copy's end, where it spells a `+`, stays outside the pseudonym. It's still part
+  of the copy in deciding which is longer, and whether two overlap.
 - An excerpt that's replaced whole gets the pseudonym of its text as it was given.
 - A stretch that's a copy of several values takes the one that it equals exactly, or else the first
   of the id, the guarded values in the order attached, and the line's wrapped fields in order.

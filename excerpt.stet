@@ -4,7 +4,7 @@ part proofs/excerpt
 
 import ./personal { Personal }
 import ./searched { Searched }
-import ./spacing { evened, is_one_line, is_single_spaced, is_word }
+import ./spacing { evened, is_one_line, is_single_spaced, is_white_at, is_word, white_space }
 import ./spelling { Scan, copy_in_part, is_copy, is_long_value }
 
 // The text from `start` to `end` is a copy of the value at `position` in a list.
@@ -80,14 +80,17 @@ fn longest_copy(
   best
 }
 
-// The copies cut a text into parts. Part `at` ends where copy `at` begins, and the last part ends
-// with the text.
-internal fn part_start(copies: [Stretch], at: Int) -> Int {
-  if at > 0 and copies.get(at - 1) is some(before) { before.end } else { 0 }
+// The copies cut a text into parts, and part `at` comes before copy `at`. A copy begins or ends
+// with white space where that spells a plus sign. The part beside it takes one byte of that, which
+// is enough to keep the words apart.
+internal fn part_start(text: [u8], copies: [Stretch], at: Int) -> Int {
+  before = copies.get(at - 1) else return 0
+  if white_space.has(text[before.end - 1]) { before.end - 1 } else { before.end }
 }
 
-internal fn part_end(copies: [Stretch], at: Int, size: Int) -> Int {
-  if copies.get(at) is some(after) { after.start } else { size }
+internal fn part_end(text: [u8], copies: [Stretch], at: Int) -> Int {
+  after = copies.get(at) else return text.size
+  if white_space.has(text[after.start]) { after.start + 1 } else { after.start }
 }
 
 // Returns the parts, with a copy's mask between each and the next.
@@ -172,9 +175,15 @@ spec fn cover(copies: [Stretch], text: [u8], limit: Int, values: [Personal]) -> 
   }
 }
 
-// What's between two copies, or between one and an end of the text, once it's evened out.
+// What's between two copies, or between one and an end of the text, once it's evened out. White
+// space at a copy's end counts as outside it.
 internal spec fn even_part(text: [u8], copies: [Stretch], at: Int) -> [u8] {
-  evened(text, copies.get(at - 1)?.end else 0, copies.get(at)?.start else text.size)
+  (from, to) = (copies.get(at - 1)?.end else 0, copies.get(at)?.start else text.size)
+  evened(
+    text,
+    if is_white_at(text, from - 1) { from - 1 } else { from },
+    if is_white_at(text, to) { to + 1 } else { to },
+  )
 }
 
 // The first part, and then for each copy its mask and the next part.

@@ -214,7 +214,7 @@ fn masked_in_place(text: Str, session: Personal, hidden: [Personal], secret: Sec
   var parts = List<Text>()
   for at in 0..copies.size + 1 {
     proof part_has_no_copy(copies, text.bytes, hidden, at)
-    parts.push(even_out(text, part_start(copies, at), part_end(copies, at, text.size)))
+    parts.push(even_out(text, part_start(text, copies, at), part_end(text, copies, at)))
   }
 
   join_parts(parts, copies, found.map(value => mask(value, session, secret)))

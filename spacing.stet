@@ -40,6 +40,10 @@ fn squeeze(part: [u8]) -> List<u8> {
 
 internal spec fn is_white(byte: u8) -> Bool { byte == 32 or byte == 9 or byte == 13 or byte == 10 }
 
+internal spec fn is_white_at(text: [u8], at: Int) -> Bool {
+  0 <= at < text.size and is_white(text[at])
+}
+
 // The first byte of each run of white space becomes a space, and the rest of the run goes.
 spec fn squeezed(part: [u8]) -> [u8] {
   last = part.last() else return []

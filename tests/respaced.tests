@@ -61,3 +61,15 @@ test "white space that's read as a value's plus sign stays outside its pseudonym
     == "failed: {email} {phone}"
   expect as_excerpt("to=+447700900123", guarded) == "to={phone}"
 }
+
+test "so does that at a copy's other end, or in a copy that has nothing else" {
+  expect as_excerpt("group AB Rh\r\nunknown", ["AB Rh+"]) == "group {pseudonym("AB Rh+")} unknown"
+  expect as_excerpt("a      b", ["++++++"]) == "a {pseudonym("++++++")} b"
+  expect as_excerpt("\t447700900123", ["+447700900123"]) == pseudonym("+447700900123")
+}
+
+test "a plus sign or an escape beside a copy isn't taken with it" {
+  (phone, editor) = ("+447700900123", "Notepad++")
+  expect as_excerpt("call+%2B447700900123+now", [phone]) == "call+{pseudonym(phone)}+now"
+  expect as_excerpt("use+Notepad%2B%2B+now", [editor]) == "use+{pseudonym(editor)}+now"
+}
