@@ -130,6 +130,15 @@ run 'reply = "no 1 Elm\r\n\tRow for ann@example.com;\n".repeat(300_000)
     pseudolog.info(signed_in, "sent", [field.excerpt("reply", reply)])'
 test "$(grep -o 'no p_[a-z]\{16\} for p_[a-z]\{16\};[ "]' lines.log | wc -l)" -eq 300000
 
+# A bounce that names all of its line's 10,000 recipients is written in five seconds.
+run 'emails = List.filled_by(10_000, n => "user{n}@example.com")
+    reply = emails.map(to => "550 <{to}> unknown\r\n").join("")
+    fields = emails.map(to => field.personal("to", pseudolog.wrap(to)))
+    pseudolog.info(session, "bounced", fields + [field.excerpt("reply", reply)])' 5
+grep -o ' to="[^"]*' lines.log | sed 's/ to="\(.*\)/550 <\1> unknown/' | paste -s -d ' ' > expected
+test "$(grep -o '550 <p_[a-z]\{16\}> unknown' expected | sort -u | wc -l)" -eq 10000
+grep -o ' reply="[^"]*' lines.log | cut -d '"' -f 2 | cmp - expected
+
 # A long value that repeats itself doesn't slow an excerpt, whether or not its copies overlap.
 run 'long = "x".repeat(1_000_000)
     pseudolog.info(pseudolog.guard(session, [pseudolog.wrap(long)]), "sent", [

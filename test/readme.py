@@ -1,0 +1,87 @@
+#!/usr/bin/env python3
+"""Builds README.md's setup around other work, and runs it as its reader would."""
+
+import contextlib
+import json
+import os
+import re
+import subprocess
+import tempfile
+import urllib.request
+
+# This takes the place of the example's `serve`.
+WORK = r"""
+fn log_bounce() {
+  emails = List.filled_by(1500, n => "user{n}@example.com")
+  reply = emails.map(to => "550 <{to}> unknown\r\n").join("")
+  fields = emails.map(to => field.personal("to", pseudolog.wrap(to)))
+  session = pseudolog.wrap("6f1c0a9e52d7")
+  pseudolog.info(session, "bounced", fields + [field.excerpt("reply", reply)])
+}
+
+fn serve() {
+  port = settings.port("PORT") else 0
+  http.serve("127.0.0.1", port, http.Config {}, auth.no_sign_in, http.json_errors, router => {
+    router.read("GET /bounce", (_: http.Anyone) => {
+      log_bounce() catch _ { panic("the line was refused") }
+      http.text(200, "logged")
+    })
+  })
+}
+"""
+IMPORTS = ["server/auth", "server/http", "server/verbs { Verbs }"]
+
+
+def build(folder):
+    with open("README.md") as readme, open("package.stet") as package:
+        example = re.search(r"```stet\n(.*?)```", readme.read(), re.S)[1]
+        version = package.readline()
+    source, count = re.subn(r"^fn serve\(\) \{.*?^\}\n", lambda _: WORK, example, flags=re.S | re.M)
+    assert count == 1, "the example has no `serve`"
+    imports = "".join(f"import {module}\n" for module in IMPORTS)
+    os.mkdir(f"{folder}/src")
+    with open(f"{folder}/package.stet", "w") as package:
+        package.write(version)
+    subprocess.run(["stet", "add", os.getcwd(), "acme/pseudolog"], cwd=folder, check=True)
+    with open(f"{folder}/package.stet", "a") as package:
+        package.write("  may use Clock, Log, Random, tasks\n")
+    with open(f"{folder}/src/main.stet", "w") as main:
+        main.write(source.replace("import settings\n", f"import settings\n{imports}"))
+    subprocess.run(["stet", "build", "src/main.stet", "-o", "program"], cwd=folder, check=True)
+    return f"{folder}/program"
+
+
+@contextlib.contextmanager
+def running(program, log, **settings):
+    environment = os.environ | {"ROTATION": "1s", "PORT": "0"} | settings
+    pipe = subprocess.PIPE
+    with subprocess.Popen(program, env=environment, stdout=pipe, stderr=log, text=True) as process:
+        try:
+            yield process
+        finally:
+            process.kill()
+
+
+def lines_of_request(program, path):
+    """Makes one request, which has to succeed, and returns the lines that have pseudonyms."""
+    with tempfile.TemporaryFile() as log, running(program, log) as server:
+        port = server.stdout.readline().split()[1]
+        urllib.request.urlopen(f"http://127.0.0.1:{port}{path}", timeout=30).close()
+        server.terminate()
+        assert server.wait(30) == 0
+        log.seek(0)
+        lines = [json.loads(line, object_pairs_hook=list) for line in log]
+    return [line for line in lines if "session" in dict(line)]
+
+
+def check_bounce(program):
+    """A bounce for 1,500 recipients is written within a request's default limits."""
+    [line] = lines_of_request(program, "/bounce")
+    pseudonyms = [value for name, value in line if name == "to"]
+    assert len(set(pseudonyms)) == 1500
+    assert dict(line)["reply"] == " ".join(f"550 <{each}> unknown" for each in pseudonyms)
+
+
+with tempfile.TemporaryDirectory() as work:
+    program = build(work)
+    check_bounce(program)
