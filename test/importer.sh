@@ -139,6 +139,23 @@ grep -o ' to="[^"]*' lines.log | sed 's/ to="\(.*\)/550 <\1> unknown/' | paste -
 test "$(grep -o '550 <p_[a-z]\{16\}> unknown' expected | sort -u | wc -l)" -eq 10000
 grep -o ' reply="[^"]*' lines.log | cut -d '"' -f 2 | cmp - expected
 
+# So is any excerpt that names 5,000 values, however they're quoted, and with a value in each copy.
+for quoted in 'value' 'value.upper_ascii()' 'value.percent_encode()' '"%{value}%"' \
+    'value.replace(" ", "\r\n\t")' 'value.replace("+", "\n")'; do
+  run 'values = List.filled_by(5000, n => "{if n % 2 == 0 { "+" } else { "" }}44 {n} Elm Row")
+    reply = values.reversed().map(value => "no such customer, and none like it: <{'"$quoted"'}>\n")
+    guarded = (values + ["Elm Row"]).map(value => pseudolog.wrap(value))
+    pseudolog.info(pseudolog.guard(session, guarded), "sent", [field.excerpt("reply", reply.join(""))])' 3
+  test "$(grep -o '<[ %]\?p_[a-z]\{16\}%\?>' lines.log | sort -u | wc -l)" -eq 5000
+done
+
+# A value that begins with a plus sign and a space has a copy from each of a million spaces.
+run 'reply = "call{" ".repeat(1_000_000)}44 7700 now"
+    pseudolog.info(pseudolog.guard(session, [pseudolog.wrap("+ 44 7700")]), "sent", [
+      field.excerpt("reply", reply),
+    ])'
+grep -q ' reply="call p_[a-z]\{16\} now"$' lines.log
+
 # A long value that repeats itself doesn't slow an excerpt, whether or not its copies overlap.
 run 'long = "x".repeat(1_000_000)
     pseudolog.info(pseudolog.guard(session, [pseudolog.wrap(long)]), "sent", [
