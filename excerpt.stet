@@ -19,6 +19,7 @@ internal fn remaining_copies(searched: Searched, values: [Personal]) -> List<Str
   claim if result is some(copies) { are_remaining(copies, text, values) }
 
   var copies = List<Stretch>(), covered = 0, scans = values.map(value => value.scan(searched))
+  var soonest = 0
   for start in 0..searched.text.size {
     invariant are_replaceable(copies, text, values) and cover(copies, text, start, values)
     invariant if copies.last() is some(last) {
@@ -27,7 +28,13 @@ internal fn remaining_copies(searched: Searched, values: [Personal]) -> List<Str
       covered == 0
     }
 
-    found = longest_copy(searched, start, values, edit scans) else continue
+    // Asking each value at each start would be too slow for a text that names thousands.
+    if start < soonest { continue }
+    longest = longest_copy(searched, start, values, edit scans)
+    soonest = searched.text.size
+    for scan in scans { soonest = min(soonest, scan.next()) }
+
+    found = longest else continue
     if found.end <= covered { continue }
 
     // A copy that held this one would begin no later, so it would have been found by now.
@@ -67,6 +74,7 @@ fn longest_copy(
       }
     }
 
+    if scans[position].next() > start { continue }
     end = value.copy_end(searched, start, edit scans[position]) else continue
     is_better = match best {
       some(earlier) =>

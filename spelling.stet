@@ -20,6 +20,7 @@ internal type Pattern {
   inner_end: Int,
   needle: List<u8>,
   has_percent: Bool,
+  starts_with_digit: Bool,
 }
 
 internal fn Pattern.new(take exact: Text) -> Pattern {
@@ -33,6 +34,7 @@ internal fn Pattern.new(take exact: Text) -> Pattern {
     inner_end: (words.find_last_where(byte => byte != '+') else -1) + 1,
     needle: if is_long { fold_gaps(words) } else { copy words.cut(' ').0 },
     has_percent: words.has('%'),
+    starts_with_digit: words.first()?.to_digit(16) is not none,
     words,
     exact,
   }
@@ -53,11 +55,10 @@ internal fn Pattern.occurs_in(self, searched: Searched) -> Bool {
   claim result == holds_copy(searched.text.bytes, @exact.bytes)
 
   // Most values aren't in most texts, and this says so sooner.
-  if not @is_long {
-    if not searched.text.bytes.contains(@needle) { return false }
-  } else if searched.escapes.is_empty() and not searched.decoded.contains(@needle) {
-    return false
-  }
+  may_be_hidden =
+    @is_long and (@has_percent or @starts_with_digit) and not searched.escapes.is_empty()
+  haystack = if @is_long { searched.decoded[..] } else { searched.text.bytes }
+  if not may_be_hidden and not haystack.contains(@needle) { return false }
 
   @next_start(searched, 0) < searched.text.size or @next_digit(searched, 0) < searched.text.size
 }
@@ -66,13 +67,14 @@ internal fn Pattern.occurs_in(self, searched: Searched) -> Bool {
 // that begins at one of an escape's digits, so the next of those is kept separately.
 internal type Scan { start: Size, digit: Size }
 
+internal fn Scan.next(self) -> Size { min(@start, @digit) }
+
 internal fn Pattern.scan(self, searched: Searched) -> Scan {
   Scan { start: @next_start(searched, 0), digit: @next_digit(searched, 0) }
 }
 
 // Returns where the longest copy that begins at `start` ends, and moves the scan past `start`.
 internal fn Pattern.copy_end(self, searched: Searched, start: Size, edit scan: Scan) -> Int? {
-  if scan.start > start and scan.digit > start { return none }
   if scan.start <= start { scan.start = @next_start(searched, start + 1) }
   if scan.digit <= start { scan.digit = @next_digit(searched, start + 1) }
   @spelling_end(searched.text.bytes, start)
@@ -111,10 +113,11 @@ fn Pattern.extends_back(self, text: [u8], at: Size) -> Bool {
 
 fn Pattern.next_digit(self, searched: Searched, from: Size) -> Size {
   (text, escapes) = (searched.text.bytes, searched.escapes[..])
-  if escapes.is_empty() or not @is_long or @words[0].to_digit(16) is none { return text.size }
+  if not @is_long or not @starts_with_digit { return text.size }
+  first = fold(@words[0])
   for escape in escapes[escapes.partition_point(at => at + 2 < from)..] {
     for at in max(escape + 1, from)..escape + 3 {
-      if @spelling_end(text, at) is not none { return at }
+      if fold(text[at]) == first and @spelling_end(text, at) is not none { return at }
     }
   }
 

@@ -10,6 +10,8 @@ head -n 1 "$package/package.stet" > package.stet
 stet add "$package" acme/pseudolog > /dev/null
 echo "  may use Clock, Log, Random, tasks" >> package.stet
 
+mode=--dev
+
 # Builds a program that has a wrapped `email` and a logger, and then runs the given statements.
 build() {
   cat > src/main.stet <<STET
@@ -29,7 +31,7 @@ fn main() {
   }
 }
 STET
-  stet build src/main.stet --dev -o program > build.log 2>&1
+  stet build src/main.stet $mode -o program > build.log 2>&1
 }
 
 # Each program takes about a second at most, and gets 15 s of CPU time unless it's given less.
@@ -130,6 +132,9 @@ run 'reply = "no 1 Elm\r\n\tRow for ann@example.com;\n".repeat(300_000)
     pseudolog.info(signed_in, "sent", [field.excerpt("reply", reply)])'
 test "$(grep -o 'no p_[a-z]\{16\} for p_[a-z]\{16\};[ "]' lines.log | wc -l)" -eq 300000
 
+# A development build has a far slower search for bytes, so these next few are optimized.
+mode=
+
 # A bounce that names all of its line's 10,000 recipients is written in five seconds.
 run 'emails = List.filled_by(10_000, n => "user{n}@example.com")
     reply = emails.map(to => "550 <{to}> unknown\r\n").join("")
@@ -148,6 +153,8 @@ for quoted in 'value' 'value.upper_ascii()' 'value.percent_encode()' '"%{value}%
     pseudolog.info(pseudolog.guard(session, guarded), "sent", [field.excerpt("reply", reply.join(""))])' 3
   test "$(grep -o '<[ %]\?p_[a-z]\{16\}%\?>' lines.log | sort -u | wc -l)" -eq 5000
 done
+
+mode=--dev
 
 # A value that begins with a plus sign and a space has a copy from each of a million spaces.
 run 'reply = "call{" ".repeat(1_000_000)}44 7700 now"
