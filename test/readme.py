@@ -19,11 +19,22 @@ fn log_bounce() {
   pseudolog.info(session, "bounced", fields + [field.excerpt("reply", reply)])
 }
 
+fn log_email() {
+  email = field.personal("email", pseudolog.wrap("ann@example.com"))
+  pseudolog.info(pseudolog.wrap("6f1c0a9e52d7"), "seen", [email]) catch _ { panic("refused") }
+}
+
 fn serve() {
   port = settings.port("PORT") else 0
   http.serve("127.0.0.1", port, http.Config {}, auth.no_sign_in, http.json_errors, router => {
     router.read("GET /bounce", (_: http.Anyone) => {
-      log_bounce() catch _ { panic("the line was refused") }
+      log_bounce() catch _ { panic("refused") }
+      http.text(200, "logged")
+    })
+    router.read("GET /twice", (_: http.Anyone) => {
+      log_email()
+      _ = tasks.sleep(1100ms)
+      log_email()
       http.text(200, "logged")
     })
   })
@@ -82,6 +93,14 @@ def check_bounce(program):
     assert dict(line)["reply"] == " ".join(f"550 <{each}> unknown" for each in pseudonyms)
 
 
+def check_two_periods(program):
+    """A request that spans a rotation doesn't join its two lines."""
+    before, after = map(dict, lines_of_request(program, "/twice"))
+    assert before["email"] != after["email"] and before["session"] != after["session"]
+    assert "request" not in before and "request" not in after, before
+
+
 with tempfile.TemporaryDirectory() as work:
     program = build(work)
     check_bounce(program)
+    check_two_periods(program)
