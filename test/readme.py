@@ -26,12 +26,14 @@ fn log_email() {
 
 fn serve() {
   port = settings.port("PORT") else 0
-  http.serve("127.0.0.1", port, http.Config {}, auth.no_sign_in, http.json_errors, router => {
+  config = http.Config { request_ids: request_ids.Options {}, log_requests: true }
+  http.serve("127.0.0.1", port, config, auth.no_sign_in, http.json_errors, router => {
     router.read("GET /bounce", (_: http.Anyone) => {
       log_bounce() catch _ { panic("refused") }
       http.text(200, "logged")
     })
     router.read("GET /twice", (_: http.Anyone) => {
+      logging.add_request_field("customer", "42")
       log_email()
       _ = tasks.sleep(1100ms)
       log_email()
@@ -40,7 +42,7 @@ fn serve() {
   })
 }
 """
-IMPORTS = ["server/auth", "server/http", "server/verbs { Verbs }"]
+IMPORTS = ["server/auth", "server/http", "server/request_ids", "server/verbs { Verbs }"]
 
 
 def build(folder):
@@ -97,7 +99,11 @@ def check_two_periods(program):
     """A request that spans a rotation doesn't join its two lines."""
     before, after = map(dict, lines_of_request(program, "/twice"))
     assert before["email"] != after["email"] and before["session"] != after["session"]
-    assert "request" not in before and "request" not in after, before
+
+    # The server was told to add all that it can, and none of that is beside a pseudonym.
+    for line in before, after:
+        assert list(line) == ["time", "level", "msg", "at", "period", "session", "email"], line
+    assert [name for name in before if before[name] == after[name]] == ["level", "msg"]
 
 
 with tempfile.TemporaryDirectory() as work:
