@@ -1,13 +1,15 @@
 # Notes
 
 ## Open questions
-None.
+- Should the server's own lines be held to rule 3 too? Today they aren't changed, so its audit lines
+  can name an account or a request in two periods, though never beside a pseudonym.
 
 ## Rules that must always hold
 1. No line holds a copy of its session's id, of a value that its session guards, or of one of its
    wrapped fields, whatever name or nesting it arrives under.
 2. Within one session and one period, equal values always get the same pseudonym.
-3. Nothing that the logger adds to a line links a person across periods, not even the session.
+3. Nothing that the logger adds to a line links a person across periods, not even the session. With
+   README.md's setup, no added field identifies a customer or a request in two periods.
 4. A timestamp's period is the timestamp divided by the rotation length, rounded down, and a period's
    secret is never used for a timestamp outside it.
 5. Each period's secret is drawn fresh, and forgotten when the period ends.

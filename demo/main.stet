@@ -5,7 +5,9 @@ must wipe memory
 
 import logging
 import pseudolog { Personal }
+import runtime
 import settings
+import system
 import tasks
 import pseudolog/field
 
@@ -48,10 +50,21 @@ fn run_shop(rotation: Duration) {
   if tasks.sleep(rotation) is :woke { check_out(ann, 400) }
 }
 
+// In a server, `logging.JsonLogger` would add the request's number, which joins two periods.
+data JsonLines {}
+
+JsonLines is Log {
+  fn is_enabled(self, level: logging.Level) -> Bool { level is not :debug }
+  fn line(self, line: LogLine) { @record(logging.wrap_plain_line(line)) }
+  fn record(self, record: system.LogRecord) {
+    if logging.is_enabled(record, :info) { Log.line(record.json(Clock.now())) }
+  }
+}
+
 fn main() {
   rotation = settings.duration("ROTATION") else 1s
-  with Log = logging.JsonLogger.new(),
-      pseudolog.Logger = pseudolog.new(rotation, ["email", "address"]) {
+  runtime.use_json_log()
+  with Log = JsonLines {}, pseudolog.Logger = pseudolog.new(rotation, ["email", "address"]) {
     tasks.cancel_when(() => run_shop(rotation), pseudolog.forget_on_schedule)
   }
 }
