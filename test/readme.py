@@ -5,12 +5,44 @@ import contextlib
 import json
 import os
 import re
+import signal
 import subprocess
+import sys
 import tempfile
+import time
 import urllib.request
 
-# This takes the place of the example's `serve`.
+sys.dont_write_bytecode = True
+from support.memory import is_in, memory_of, skip_without_proc
+
+# This takes the place of the example's `serve`, and calls the example's `main`.
 WORK = r"""
+// Unless it's a server, the program draws the secret that this script looks for.
+data KnownRandom { is_known: Bool }
+
+KnownRandom is Random {
+  forward below
+  fn bytes(self, size: Int) -> List<u8> {
+    if @is_known { List.filled_by(size, at => u8.wrap(at * at * 37 + 101)) } else { Random.bytes(size) }
+  }
+}
+
+fn main() {
+  with Random = KnownRandom { is_known: Env.get("WORK") is not none } { example_main() }
+}
+
+fn serve() {
+  work = Env.get("WORK") else return serve_http()
+  log_email()
+  Console.print("logged")
+  _ = Stdout.flush()
+  end = Clock.monotonic() + 60s
+  match work {
+    "compute" => while Clock.monotonic() < end {}
+    else => while Clock.monotonic() < end { log_email() }
+  }
+}
+
 fn log_bounce() {
   emails = List.filled_by(1500, n => "user{n}@example.com")
   reply = emails.map(to => "550 <{to}> unknown\r\n").join("")
@@ -24,7 +56,7 @@ fn log_email() {
   pseudolog.info(pseudolog.wrap("6f1c0a9e52d7"), "seen", [email]) catch _ { panic("refused") }
 }
 
-fn serve() {
+fn serve_http() {
   port = settings.port("PORT") else 0
   config = http.Config { request_ids: request_ids.Options {}, log_requests: true }
   http.serve("127.0.0.1", port, config, auth.no_sign_in, http.json_errors, router => {
@@ -42,6 +74,7 @@ fn serve() {
   })
 }
 """
+SECRET = bytes((at * at * 37 + 101) % 256 for at in range(16))
 IMPORTS = ["server/auth", "server/http", "server/request_ids", "server/verbs { Verbs }"]
 
 
@@ -49,6 +82,7 @@ def build(folder):
     with open("README.md") as readme, open("package.stet") as package:
         example = re.search(r"```stet\n(.*?)```", readme.read(), re.S)[1]
         version = package.readline()
+    example = example.replace("fn main()", "fn example_main()")
     source, count = re.subn(r"^fn serve\(\) \{.*?^\}\n", lambda _: WORK, example, flags=re.S | re.M)
     assert count == 1, "the example has no `serve`"
     imports = "".join(f"import {module}\n" for module in IMPORTS)
@@ -106,7 +140,27 @@ def check_two_periods(program):
     assert [name for name in before if before[name] == after[name]] == ["level", "msg"]
 
 
+def keeps_secret(program, work, rotation, seconds):
+    """Returns whether the first line's secret is in memory that much later. Nobody reads the log."""
+    with running(program, subprocess.PIPE, WORK=work, ROTATION=rotation) as process:
+        assert process.stdout.readline() == "logged\n"
+        time.sleep(seconds)
+        assert process.poll() is None, f"{work} ended early"
+        process.send_signal(signal.SIGSTOP)
+        os.waitpid(process.pid, os.WUNTRACED)
+        return is_in(memory_of(process.pid), SECRET)
+
+
+def check_forgetting(program):
+    """Whatever holds the program up, a secret is gone within a second of its period's end."""
+    assert keeps_secret(program, "compute", "1000000h", 0.1), "the search can't find a secret"
+    kept = [work for work in ["compute", "log"] if keeps_secret(program, work, "1s", 2)]
+    assert not kept, f"an ended period's secret was kept by {kept}"
+
+
 with tempfile.TemporaryDirectory() as work:
     program = build(work)
     check_bounce(program)
     check_two_periods(program)
+    skip_without_proc()
+    check_forgetting(program)
