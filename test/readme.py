@@ -33,12 +33,17 @@ fn main() {
 
 fn serve() {
   work = Env.get("WORK") else return serve_http()
+  emails = List.filled_by(100_000, n => pseudolog.wrap("user{n}@example.com"))
+  session = pseudolog.guard(pseudolog.wrap("6f1c0a9e52d7"), emails)
   log_email()
   Console.print("logged")
   _ = Stdout.flush()
   end = Clock.monotonic() + 60s
   match work {
     "compute" => while Clock.monotonic() < end {}
+    "write" => pseudolog.info(pseudolog.wrap("id"), "long", [field.text("note", "x".repeat(1 << 22))])
+    "search" => pseudolog.info(session, "slow", List.filled(100_000, field.text("note", "it was sent")))
+    "excerpt" => pseudolog.info(session, "slow", [field.excerpt("note", "user ".repeat(2_000_000))])
     else => while Clock.monotonic() < end { log_email() }
   }
 }
@@ -101,8 +106,8 @@ def build(folder):
 @contextlib.contextmanager
 def running(program, log, **settings):
     environment = os.environ | {"ROTATION": "1s", "PORT": "0"} | settings
-    pipe = subprocess.PIPE
-    with subprocess.Popen(program, env=environment, stdout=pipe, stderr=log, text=True) as process:
+    streams = {"stdout": subprocess.PIPE, "stderr": log}
+    with subprocess.Popen(program, env=environment, text=True, **streams) as process:
         try:
             yield process
         finally:
@@ -154,7 +159,8 @@ def keeps_secret(program, work, rotation, seconds):
 def check_forgetting(program):
     """Whatever holds the program up, a secret is gone within a second of its period's end."""
     assert keeps_secret(program, "compute", "1000000h", 0.1), "the search can't find a secret"
-    kept = [work for work in ["compute", "log"] if keeps_secret(program, work, "1s", 2)]
+    holdups = ["compute", "log", "write", "search", "excerpt"]
+    kept = [work for work in holdups if keeps_secret(program, work, "1s", 2)]
     assert not kept, f"an ended period's secret was kept by {kept}"
 
 
