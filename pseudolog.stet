@@ -128,8 +128,9 @@ internal fn State.stamp(edit self) -> Stamp uses Clock, Random {
   Stamp { time, period: period_of(time, @keyring.rotation), secret: @keyring.secret_for(time) }
 }
 
-// Forgets each secret as its period ends, until it's canceled. Run it beside the program's work, or
-// an ended period's secret stays in memory until the next line is logged.
+// Forgets each secret as its period ends, until it's canceled. Without it, an ended period's secret
+// stays in memory until the next line is logged. Give it a core of its own, as README.md does,
+// since a task can't run while another on its core computes or is stuck in a write.
 pub fn forget_on_schedule() uses Logger, tasks {
   // A sleep doesn't notice the clock being set, so this looks at the clock every second.
   while tasks.sleep(min(Logger.forget_ended(), 1s)) is :woke {}

@@ -3,6 +3,7 @@
 
 must wipe memory
 
+import cores
 import logging
 import pseudolog { Personal }
 import runtime
@@ -61,10 +62,17 @@ JsonLines is Log {
   }
 }
 
+data Finished {}
+
 fn main() {
   rotation = settings.duration("ROTATION") else 1s
   runtime.use_json_log()
   with Log = JsonLines {}, pseudolog.Logger = pseudolog.new(rotation, ["email", "address"]) {
-    tasks.cancel_when(() => run_shop(rotation), pseudolog.forget_on_schedule)
+    // Secrets are forgotten on a thread of their own, which the program's work can't hold up.
+    cores.each(2, core => {
+      if core == 1 { return pseudolog.forget_on_schedule() }
+      run_shop(rotation)
+      fail Finished {}  // This stops the other thread.
+    }) catch Finished(_) {}
   }
 }

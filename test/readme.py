@@ -80,7 +80,7 @@ fn serve_http() {
 }
 """
 SECRET = bytes((at * at * 37 + 101) % 256 for at in range(16))
-IMPORTS = ["server/auth", "server/http", "server/request_ids", "server/verbs { Verbs }"]
+IMPORTS = ["server/auth", "server/http", "server/request_ids", "server/verbs { Verbs }", "tasks"]
 
 
 def build(folder):
