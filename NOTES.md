@@ -12,7 +12,8 @@
    README.md's setup, no added field identifies a customer or a request in two periods.
 4. A timestamp's period is the timestamp divided by the rotation length, rounded down, and a period's
    secret is never used for a timestamp outside it.
-5. Each period's secret is drawn fresh, and forgotten when the period ends.
+5. Each period's secret is drawn fresh, and forgotten when the period ends. With README.md's setup,
+   it's out of memory within a second, apart from the cases that README.md names.
 6. A field that's declared personal and arrives unwrapped is refused, not written.
 7. If a field's name is copied from a written line and declared, and it has a letter in it, then
    either the logger won't start, or that field is refused when it's unwrapped.
@@ -61,8 +62,8 @@
 - A refusal fails the whole call, which writes nothing.
 - A forgotten secret is only zeroed if the importer says `must wipe memory`. Importers aren't to
   grant the package anything more, such as `may reveal`.
-- A line's timestamp is the wall clock's time, which is written as `at`, with its period as
-  `period`. It isn't the `time` that the JSON logger adds.
+- A line's timestamp is the wall clock's time once its search for copies is done. It's written as
+  `at`, with its period as `period`. It isn't the `time` that the JSON logger adds.
 - A rotation may have any length above zero, and a line any number of values.
 - Periods count from the start of 1970 in UTC, so a rotation of 24 hours happens at midnight UTC.
 - Values are equal if their bytes are, so `Ann@example.com` and `ann@example.com` differ, as do two

@@ -3,7 +3,7 @@
 import system { LogField, LogLevel, LogRecord, LogValue }
 import ./excerpt {
   Stretch, are_apart, are_remaining, even_part, join_parts, joined, must_go_whole, part_end,
-  part_has_no_copy, part_start, remaining_copies,
+  part_start, remaining_copies,
 }
 import ./keyring { Secret }
 import ./name_path { NamePath }
@@ -27,17 +27,34 @@ const own_names: List<Text> = ["at", "period", "session"]
 // The names that a line may write with `field_` in front. The JSON log does that to the last three.
 internal const prefixed_names: List<Text> = own_names + ["time", "level", "msg"]
 
+// What the search decided for one value. An excerpt that isn't replaced whole is cut at its copies.
+internal type Finding = kept | whole | cut(Cut)
+
+// Each copy is of one of the `values`, and has a part before it and a part after it.
+internal data Cut { values: List<Personal>, copies: List<Stretch>, parts: List<Text> }
+
+// This can take seconds, so it comes before the line is given a secret that it would keep alive.
+internal fn search(session: Personal, entries: [Entry]) -> List<Finding> {
+  claim are_findings(result, session, entries)
+
+  wrapped =
+    entries.filter_map(entry => if entry.value is :wrapped(value) { some(value) } else { none })
+  hidden = [session] + session.guarded + wrapped
+  entries.map(entry => finding_for(entry.value, hidden))
+}
+
 internal fn write(
   level: LogLevel,
   message: Literal,
-  stamp: Stamp,
+  take stamp: Stamp,
   session: Personal,
   entries: [Entry],
+  findings: [Finding],
 ) uses Log {
-  // A copy of several values takes the first of these, unless it equals another.
-  spec searched_for = [session]
-    + session.guarded
-    + entries.filter_map(entry => if entry.value is :wrapped(value) { some(value) } else { none })
+  spec searched_for = hidden_values(session, entries)
+  spec given_stamp = old stamp
+
+  proved require are_findings(findings, session, entries)
 
   claim Log.record.calls.size == 1
   claim never uses Log except [Log.record]
@@ -47,9 +64,9 @@ internal fn write(
   claim before Log.record(record) {
     record.fields.size >= 3
       and record.fields[0].value is :text(time_text)
-      and time_text == "{stamp.time}"
-      and record.fields[1].value is :number(period)
-      and period == stamp.period
+      and time_text == "{given_stamp.time}"
+      and record.fields[1].value is :number(period_number)
+      and period_number == given_stamp.period
       and every at, field in record.fields {
         (field.name == "at") == (at == 0)
           and (field.name == "period") == (at == 1)
@@ -61,15 +78,15 @@ internal fn write(
   claim before Log.record(record) {
     record.fields.size == 3 + entries.size
       and every at, entry in entries { record.fields[3 + at].name == written_name(entry.name) }
-      and is_mask_of(record.fields[2].value, session.contents(), session, stamp.secret)
+      and is_mask_of(record.fields[2].value, session.contents(), session, given_stamp.secret)
       and every at, entry in entries {
         written = record.fields[3 + at].value
         match entry.value {
-          :wrapped(value) => is_mask_of(written, value.contents(), session, stamp.secret)
-          :plain(:excerpt(given)) =>
-            written is :text(text) and is_excerpt(text, given, searched_for, session, stamp.secret)
+          :wrapped(value) => is_mask_of(written, value.contents(), session, given_stamp.secret)
+          :plain(:excerpt(given)) => written is :text(text)
+            and is_excerpt(text, given, searched_for, session, given_stamp.secret)
           :plain(plain) => if repeats_wrapped(plain.as_read(), session, entries) {
-            is_mask_of(written, plain.as_read(), session, stamp.secret)
+            is_mask_of(written, plain.as_read(), session, given_stamp.secret)
           } else {
             is_unchanged(written, plain)
           }
@@ -116,16 +133,22 @@ internal fn write(
     }
   }
 
-  time = "{stamp.time}"
+  (time, period) = ("{stamp.time}", stamp.period)
 
   // A session can outlast a period, so its real id would link its pseudonyms across periods.
   masked_session = mask(session, session, stamp.secret)
   names = entries.map(entry => written_name(entry.name))
-  hidden = hidden_values(session, entries)
-  values = entries.map(entry => written_value(entry.value, session, hidden, stamp.secret))
+  values = List.filled_by(
+    entries.size,
+    at => written_value(entries[at].value, findings[at], session, stamp.secret),
+  )
+
+  // The log may block for any length of time, and mustn't keep the secret alive while it does.
+  drop(stamp)
+
   var fields: List<LogField> = [
     LogField.text("at", time),
-    LogField.number("period", stamp.period),
+    LogField.number("period", period),
     LogField.text("session", masked_session),
   ]
 
@@ -151,73 +174,51 @@ fn written_name(name: LogLine) -> LogLine {
   if own_names.has(name.unquoted()) { "field_{name}" } else { name }
 }
 
-// These are gathered once for a line, since each of its ordinary values is searched for them.
-fn hidden_values(session: Personal, entries: [Entry]) -> List<Personal> {
-  wrapped =
-    entries.filter_map(entry => if entry.value is :wrapped(value) { some(value) } else { none })
-  [session] + session.guarded + wrapped
-}
-
 // An ordinary value that repeats a wrapped one is replaced whole. Replacing just the match could
 // let a reader work it out from the text around it, so a caller has to ask for that with an
 // excerpt. Refusing the line would let a customer stay out of the log by choosing a one-letter
 // name.
-fn written_value(value: Value, session: Personal, hidden: [Personal], secret: Secret?) -> Plain {
-  claim match value {
-    :wrapped(wrapped) =>
-      result is :text(text) and is_mask(text, wrapped.contents(), session, secret)
-    :plain(:excerpt(given)) => result is :text(text)
-      and is_excerpt(text, given, hidden, session, secret)
-      and (is_pseudonym(text) or text == "withheld" or is_scrubbed(text, given, hidden))
-      and is_evened_if_clean(text, given, hidden)
-      and is_one_line(text.bytes)
-    :plain(plain) => if any each in hidden { each.is_found_in(plain.as_read()) } {
-      result is :text(text) and is_mask(text, plain.as_read(), session, secret)
-    } else {
-      result == plain
-    }
-  }
+fn finding_for(value: Value, hidden: [Personal]) -> Finding {
+  claim is_finding(result, value, hidden)
 
   match value {
-    :wrapped(wrapped) => :text(mask(wrapped, session, secret))
-    :plain(:excerpt(text)) => :text(written_excerpt(text, session, hidden, secret))
+    :wrapped(_) => :whole
+    :plain(:excerpt(text)) => :cut(cut_at_copies(text, hidden) else return :whole)
     :plain(plain) => {
       text = plain.to_text()
       searched = Searched.new(text)
-      is_repeat = hidden.any(wrapped => wrapped.occurs_in(searched))
-      if is_repeat { :text(mask(Personal.wrap(text), session, secret)) } else { plain }
+      if hidden.any(wrapped => wrapped.occurs_in(searched)) { :whole } else { :kept }
     }
   }
 }
 
-fn written_excerpt(text: Str, session: Personal, hidden: [Personal], secret: Secret?) -> Text {
-  claim is_excerpt(result, text, hidden, session, secret)
-  claim is_pseudonym(result) or result == "withheld" or is_scrubbed(result, text, hidden)
-  claim is_evened_if_clean(result, text, hidden) and is_one_line(result.bytes)
-
-  masked_in_place(text, session, hidden, secret) else mask(Personal.wrap(text), session, secret)
-}
-
 // Returns none if the excerpt has to be replaced whole.
-fn masked_in_place(text: Str, session: Personal, hidden: [Personal], secret: Secret?) -> Text? {
-  claim match result {
-    some(written) => is_in_place(written, text, hidden, session, secret)
-      and is_scrubbed(written, text, hidden)
-      and is_evened_if_clean(written, text, hidden)
-      and is_one_line(written.bytes)
-    none => goes_whole(text.bytes, hidden) and not is_clean(text, hidden)
-  }
+fn cut_at_copies(text: Str, hidden: [Personal]) -> Cut? {
+  claim (result is none) == goes_whole(text.bytes, hidden)
+  claim if result is some(cut) { is_cut(cut, text, hidden) }
 
   searched = Searched.new(text)
-  found = hidden.filter(value => value.occurs_in(searched))
-  copies = try remaining_copies(searched, found)
-  var parts = List<Text>()
-  for at in 0..copies.size + 1 {
-    proof part_has_no_copy(copies, text.bytes, hidden, at)
-    parts.push(even_out(text, part_start(text, copies, at), part_end(text, copies, at)))
-  }
+  values = hidden.filter(value => value.occurs_in(searched))
+  copies = try remaining_copies(searched, values)
+  parts = List.filled_by(
+    copies.size + 1,
+    at => even_out(text, part_start(text, copies, at), part_end(text, copies, at)),
+  )
 
-  join_parts(parts, copies, found.map(value => mask(value, session, secret)))
+  Cut { values, copies, parts }
+}
+
+fn written_value(value: Value, finding: Finding, session: Personal, secret: Secret?) -> Plain {
+  match value {
+    :wrapped(wrapped) => :text(mask(wrapped, session, secret))
+    :plain(plain) => match finding {
+      :kept => plain
+      :whole => :text(mask(Personal.wrap(plain.to_text()), session, secret))
+      :cut(cut) => :text(
+        join_parts(cut.parts, cut.copies, cut.values.map(each => mask(each, session, secret)))
+      )
+    }
+  }
 }
 
 fn Plain.to_text(self) -> Text {
@@ -240,6 +241,42 @@ fn log_field(name: LogLine, value: Plain) -> LogField {
     :text(text) | :excerpt(text) => LogField.text(name, text)
     :number(number) => LogField.number(name, number)
   }
+}
+
+// A copy of several values takes the first of these, unless it equals another.
+spec fn hidden_values(session: Personal, entries: [Entry]) -> [Personal] {
+  [session]
+    + session.guarded
+    + entries.filter_map(entry => if entry.value is :wrapped(value) { some(value) } else { none })
+}
+
+internal spec fn are_findings(findings: [Finding], session: Personal, entries: [Entry]) -> Bool {
+  findings.size == entries.size and every at, entry in entries {
+    is_finding(findings[at], entry.value, hidden_values(session, entries))
+  }
+}
+
+spec fn is_finding(finding: Finding, value: Value, hidden: [Personal]) -> Bool {
+  match value {
+    :wrapped(_) => finding is :whole
+    :plain(:excerpt(given)) => if goes_whole(given.bytes, hidden) {
+      finding is :whole
+    } else {
+      finding is :cut(cut) and is_cut(cut, given, hidden)
+    }
+    :plain(plain) => if any each in hidden { each.is_found_in(plain.as_read()) } {
+      finding is :whole
+    } else {
+      finding is :kept
+    }
+  }
+}
+
+spec fn is_cut(cut: Cut, given: Str, hidden: [Personal]) -> Bool {
+  identical(cut.values, found_in(given.bytes, hidden))
+    and are_remaining(cut.copies, given.bytes, cut.values)
+    and cut.parts.size == cut.copies.size + 1
+    and every at, part in cut.parts { part.bytes == even_part(given.bytes, cut.copies, at) }
 }
 
 spec fn is_mask_of(written: LogValue, value: [u8], session: Personal, secret: Secret?) -> Bool {

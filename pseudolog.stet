@@ -168,7 +168,7 @@ pub fn log(level: Level, session: Personal, message: Literal, fields: [Field] = 
     Log.record.calls.size == 1 or Log.is_enabled(level: level) returned false
   }
 
-  claim before line.write(how, what, stamp, whose, written) {
+  claim before line.write(how, what, stamp, whose, written, _) {
     last Logger.stamp returned latest
       and how == level
       and what == message
@@ -186,7 +186,9 @@ pub fn log(level: Level, session: Personal, message: Literal, fields: [Field] = 
     fail Unwrapped { name: entries[at].name.unquoted() }
   }
 
-  if Log.is_enabled(level) { line.write(level, message, Logger.stamp(), session, entries) }
+  if not Log.is_enabled(level) { return }
+  findings = line.search(session, entries)
+  line.write(level, message, Logger.stamp(), session, entries, findings)
 }
 
 // These four each make one call of `log`, with all that they're given, and pass on its refusal.
