@@ -1,6 +1,8 @@
 // Decodes a text once, so that it can be searched quickly for many values. A gap is a plus sign or
 // a byte of white space, or the escape of one.
 
+part proofs/searched
+
 import ./spacing { white_space }
 
 // Runs and escapes make the decoded text shorter, so a mark is kept for each block of this size.
@@ -14,6 +16,9 @@ internal type Searched {
   internal readonly decoded: List<u8>,
   marks: List<Size>,
 }
+  claim is_decoding(@decoded, @text.bytes, @text.size)
+    and are_escapes(@escapes, @text.bytes, @text.size)
+    and are_marks(@marks, @text.bytes, @text.size)
 
 internal fn Searched.new(text: Str) -> Searched {
   claim result.text == text
@@ -22,6 +27,14 @@ internal fn Searched.new(text: Str) -> Searched {
   decoded.reserve(text.size)
   var next = 0
   for at, plain in text.bytes {
+    invariant is_decoding(decoded, text.bytes, at)
+      and are_escapes(escapes, text.bytes, at)
+      and are_marks(marks, text.bytes, at)
+
+    // Escapes can't overlap, since `%` isn't a digit. So reading from the start finds them all.
+    invariant if is_escape(text.bytes, at - 1) { next == at + 2 } else if is_escape(text.bytes, at - 2) { next == at + 1 } else { next <= at }
+    invariant (decoded.last() == ' ') == is_after_gap(text.bytes, max(at, next))
+
     if at % block_size == 0 { marks.push(decoded.size) }
     if at < next { continue }
     var byte = fold(plain)
@@ -39,15 +52,29 @@ internal fn Searched.new(text: Str) -> Searched {
 
 // Returns the first position, at or after `from`, where the decoded text goes on with the needle.
 internal fn Searched.find_decoded(self, needle: [u8], from: Size) -> Size? {
+  require from < @text.size and not needle.is_empty()
+
+  claim if result is some(found) { from <= found < @text.size }
+  claim every at in from..(result else @text.size) {
+    not appears_at(@decoded, needle, index_of(@text.bytes, at))
+  }
+
+  proof counts_rise(@text.bytes)
   index = if from == 0 { 0 } else { @index_at(from) }
   max(from, @position_of(index + try @decoded[index..].find_bytes(needle)))
 }
 
 // Returns which decoded byte a byte of the text is part of.
 fn Searched.index_at(self, position: Size) -> Int {
+  require position < @text.size
+
+  claim result == index_of(@text.bytes, position)
+
   block = position / block_size
   var count = @marks[block]
   for at in block * block_size..position + 1 {
+    invariant count == count_before(@text.bytes, at)
+
     if begins_decoded_byte(@text.bytes, at) { count += 1 }
   }
 
@@ -56,9 +83,16 @@ fn Searched.index_at(self, position: Size) -> Int {
 
 // Returns the first byte of the text that's part of a decoded byte.
 fn Searched.position_of(self, index: Size) -> Size {
+  require index < @decoded.size
+
+  claim result < @text.size and count_before(@text.bytes, result) <= index
+
   block = @marks.partition_point(mark => mark <= index) - 1
   var count = @marks[block], at = block * block_size
   loop {
+    invariant 0 <= at < @text.size and count == count_before(@text.bytes, at) and count <= index
+    decreases @text.size - at
+
     if begins_decoded_byte(@text.bytes, at) { count += 1 }
     if count > index { return at }
     at += 1
@@ -66,12 +100,20 @@ fn Searched.position_of(self, index: Size) -> Size {
 }
 
 fn begins_decoded_byte(text: [u8], at: Size) -> Bool {
+  require at < text.size
+
+  claim result == is_first_of_its_byte(text, at)
+
   is_digit = (at >= 1 and escape_at(text, at - 1) is not none)
     or (at >= 2 and escape_at(text, at - 2) is not none)
   not is_digit and not (fold(escape_at(text, at) else text[at]) == ' ' and follows_gap(text, at))
 }
 
 internal fn follows_gap(text: [u8], at: Size) -> Bool {
+  require at <= text.size
+
+  claim result == is_after_gap(text, at)
+
   (at >= 1 and fold(text[at - 1]) == ' ')
     or (at >= 3 and escape_at(text, at - 3) is some(byte) and fold(byte) == ' ')
 }
@@ -83,7 +125,11 @@ const folds = List.filled_by(256, n => if n == '+' or white_space.has(u8(n)) {
   u8(n).lower_ascii()
 })
 
-internal fn fold(byte: u8) -> u8 { folds[Int(byte)] }
+internal fn fold(byte: u8) -> u8 {
+  claim result == folded(byte)
+
+  folds[Int(byte)]
+}
 
 // Returns the byte that's written as `%XX` at a position.
 internal fn escape_at(text: [u8], at: Size) -> u8? {
