@@ -4,8 +4,13 @@ part proofs/excerpt
 
 import ./personal { Personal }
 import ./searched { Searched }
-import ./spacing { evened, is_one_line, is_single_spaced, is_white_at, is_word, white_space }
-import ./spelling { Scan, copy_in_part, is_copy, is_long_value }
+import ./spacing {
+  evened, evening_keeps_ends, is_one_line, is_single_spaced, is_white_at, is_word, white_space,
+}
+import ./spelling {
+  Scan, copy_in_part, evening_makes_no_copy, is_copy, is_long_value, is_widest_copy,
+  white_byte_is_no_copy,
+}
 
 // The text from `start` to `end` is a copy of the value at `position` in a list.
 internal data Stretch { start: Int, end: Int, position: Int }
@@ -18,8 +23,8 @@ internal fn remaining_copies(searched: Searched, values: [Personal]) -> List<Str
   claim (result is none) == must_go_whole(text, values)
   claim if result is some(copies) { are_remaining(copies, text, values) }
 
-  var copies = List<Stretch>(), covered = 0, scans = values.map(value => value.scan(searched))
-  var soonest = 0
+  var copies = List<Stretch>(), covered = 0
+  var scans = values.map(value => value.scan(searched)), soonest = 0
   for start in 0..searched.text.size {
     invariant are_replaceable(copies, text, values) and cover(copies, text, start, values)
     invariant if copies.last() is some(last) {
@@ -28,14 +33,24 @@ internal fn remaining_copies(searched: Searched, values: [Personal]) -> List<Str
       covered == 0
     }
 
+    invariant are_scans(scans, text, start, values) and end_by(covered, text, start, values)
+    invariant every scan in scans { soonest <= scan.next() }
+
     // Asking each value at each start would be too slow for a text that names thousands.
-    if start < soonest { continue }
-    longest = longest_copy(searched, start, values, edit scans)
+    if start < soonest {
+      proof nothing_is_due(scans, text, start, covered, values)
+      continue
+    }
+
+    longest = longest_copy(searched, start, covered, values, edit scans)
     soonest = searched.text.size
-    for scan in scans { soonest = min(soonest, scan.next()) }
+    for at, scan in scans {
+      invariant every done in 0..at { soonest <= scans[done].next() }
+
+      soonest = min(soonest, scan.next())
+    }
 
     found = longest else continue
-    if found.end <= covered { continue }
 
     // A copy that held this one would begin no later, so it would have been found by now.
     prove remains(text, start, found.end, values)
@@ -44,42 +59,60 @@ internal fn remaining_copies(searched: Searched, values: [Personal]) -> List<Str
     covered = found.end
   }
 
+  proof nothing_goes_whole(copies, text, values)
   copies
 }
 
-// Of the values that have the longest copy, it takes one that equals it, or else the first.
+// Returns the longest copy that begins at `start`, if it ends after `covered`. Of the values that
+// have that copy, it takes a short one, or else one that equals it, or else the first.
 fn longest_copy(
   searched: Searched,
   start: Size,
+  covered: Int,
   values: [Personal],
   edit scans: [Scan],
 ) -> Stretch? {
   spec text = searched.text.bytes
 
-  proved require start < text.size and are_scans(scans, searched, start, values)
+  proved require start < text.size and are_scans(scans, text, start, values)
+  proved require end_by(covered, text, start, values)
 
-  claim are_scans(scans, searched, start + 1, values)
-  claim if result is some(found) { found.start == start and is_taken(found, text, values) }
+  claim are_scans(scans, text, start + 1, values)
+  claim if result is some(found) {
+    found.start == start and found.end > covered and is_chosen(found, text, values)
+  }
+
   claim every end in 0..=text.size {
-    if is_any_copy(text, start, end, values) { result is some(found) and end <= found.end }
+    if is_any_copy(text, start, end, values) { end <= (result?.end else covered) }
   }
 
   var best: Stretch? = none
   for position, value in values {
+    invariant scans.size == values.size and every at, scan in scans {
+      scan.is_for(text, values[at].contents(), if at < position { start + 1 } else { start })
+    }
+
     invariant every at in 0..position {
       every end in 0..=text.size {
-        if is_copy(text, start, end, values[at].contents()) {
-          best is some(found) and end <= found.end
-        }
+        if is_copy(text, start, end, values[at].contents()) { end <= (best?.end else covered) }
       }
     }
 
-    if scans[position].next() > start { continue }
+    invariant if best is some(found) {
+      found.start == start and found.end > covered and is_chosen(found, text, values[..position])
+    }
+
+    if scans[position].next() > start {
+      proof value_is_not_due(scans[position], text, start, covered, values, position)
+      continue
+    }
+
     end = value.copy_end(searched, start, edit scans[position]) else continue
     is_better = match best {
-      some(earlier) =>
-        end > earlier.end or (end == earlier.end and value.equals(searched.text.bytes[start..end]))
-      none => true
+      none => end > covered
+      some(earlier) if end != earlier.end => end > earlier.end
+      some(earlier) => not values[earlier.position].is_short()
+        and (value.is_short() or value.equals(searched.text.bytes[start..end]))
     }
 
     if is_better { best = Stretch { start, end, position } }
@@ -161,7 +194,7 @@ spec fn are_replaceable(copies: [Stretch], text: [u8], values: [Personal]) -> Bo
   are_apart(copies, text.size) and every found in copies {
     remains(text, found.start, found.end, values)
       and is_taken(found, text, values)
-      and is_long_value(values[found.position].contents())
+      and not is_short_copy(text, found.start, found.end, values)
   }
 }
 
@@ -186,12 +219,17 @@ spec fn cover(copies: [Stretch], text: [u8], limit: Int, values: [Personal]) -> 
 // What's between two copies, or between one and an end of the text, once it's evened out. White
 // space at a copy's end counts as outside it.
 internal spec fn even_part(text: [u8], copies: [Stretch], at: Int) -> [u8] {
-  (from, to) = (copies.get(at - 1)?.end else 0, copies.get(at)?.start else text.size)
-  evened(
-    text,
-    if is_white_at(text, from - 1) { from - 1 } else { from },
-    if is_white_at(text, to) { to + 1 } else { to },
-  )
+  evened(text, part_from(text, copies, at), part_to(text, copies, at))
+}
+
+spec fn part_from(text: [u8], copies: [Stretch], at: Int) -> Int {
+  end = copies.get(at - 1)?.end else 0
+  if is_white_at(text, end - 1) { end - 1 } else { end }
+}
+
+spec fn part_to(text: [u8], copies: [Stretch], at: Int) -> Int {
+  start = copies.get(at)?.start else text.size
+  if is_white_at(text, start) { start + 1 } else { start }
 }
 
 // The first part, and then for each copy its mask and the next part.
@@ -226,4 +264,24 @@ spec fn is_taken(found: Stretch, text: [u8], values: [Personal]) -> Bool {
           position >= found.position and value.contents() != text[found.start..found.end]
         }
       })
+}
+
+// Where white space stood at a copy's edge, inside it or out, its mask has a space beside it. The
+// one exception is a mask that begins or ends what's written.
+pub proof fn copies_stay_apart(copies: [Stretch], text: [u8], values: [Personal], at: Int) {
+  spec (before, after) = (even_part(text, copies, at), even_part(text, copies, at + 1))
+
+  require are_remaining(copies, text, values) and 0 <= at < copies.size
+
+  claim if is_white_at(text, copies[at].start - 1) or is_white_at(text, copies[at].start) {
+    before.last() == ' ' or (at == 0 and before.is_empty())
+  }
+
+  claim if is_white_at(text, copies[at].end - 1) or is_white_at(text, copies[at].end) {
+    after.first() == ' ' or (at == copies.size - 1 and after.is_empty())
+  }
+
+  parts_are_inside(copies, text, values)
+  evening_keeps_ends(text, part_from(text, copies, at), part_to(text, copies, at))
+  evening_keeps_ends(text, part_from(text, copies, at + 1), part_to(text, copies, at + 1))
 }

@@ -1,9 +1,11 @@
 // Turns a line's entries into a log record, with a pseudonym in place of each wrapped value.
 
+part proofs/line
+
 import system { LogField, LogLevel, LogRecord, LogValue }
 import ./excerpt {
   Stretch, are_apart, are_remaining, even_part, join_parts, joined, must_go_whole, part_end,
-  part_start, remaining_copies,
+  part_has_no_copy, part_start, parts_are_inside, remaining_copies,
 }
 import ./keyring { Secret }
 import ./name_path { NamePath }
@@ -143,6 +145,19 @@ internal fn write(
     at => written_value(entries[at].value, findings[at], session, stamp.secret),
   )
 
+  prove every at, entry in entries {
+    is_written(values[at], entry.value, searched_for, session, given_stamp.secret)
+  } by {
+    filling_follows_rules(
+      values[at],
+      entry.value,
+      findings[at],
+      searched_for,
+      session,
+      given_stamp.secret,
+    )
+  }
+
   // The log may block for any length of time, and mustn't keep the secret alive while it does.
   drop(stamp)
 
@@ -199,7 +214,9 @@ fn cut_at_copies(text: Str, hidden: [Personal]) -> Cut? {
 
   searched = Searched.new(text)
   values = hidden.filter(value => value.occurs_in(searched))
+  prove identical(values, found_in(text.bytes, hidden))
   copies = try remaining_copies(searched, values)
+  proof parts_are_inside(copies, text.bytes, values)
   parts = List.filled_by(
     copies.size + 1,
     at => even_out(text, part_start(text, copies, at), part_end(text, copies, at)),
@@ -209,6 +226,10 @@ fn cut_at_copies(text: Str, hidden: [Personal]) -> Cut? {
 }
 
 fn written_value(value: Value, finding: Finding, session: Personal, secret: Secret?) -> Plain {
+  proved require if finding is :cut(cut) { cut.can_be_joined() }
+
+  claim is_filled(result, value, finding, session, secret)
+
   match value {
     :wrapped(wrapped) => :text(mask(wrapped, session, secret))
     :plain(plain) => match finding {
@@ -275,7 +296,7 @@ spec fn is_finding(finding: Finding, value: Value, hidden: [Personal]) -> Bool {
 spec fn is_cut(cut: Cut, given: Str, hidden: [Personal]) -> Bool {
   identical(cut.values, found_in(given.bytes, hidden))
     and are_remaining(cut.copies, given.bytes, cut.values)
-    and cut.parts.size == cut.copies.size + 1
+    and cut.can_be_joined()
     and every at, part in cut.parts { part.bytes == even_part(given.bytes, cut.copies, at) }
 }
 

@@ -2,7 +2,7 @@
 
 import ./keyring { Secret }
 import ./searched { Searched }
-import ./spelling { Pattern, Scan, holds_copy }
+import ./spelling { Pattern, Scan, holds_copy, is_long_value, is_longest_copy }
 
 // A seal may cross any port, because a program's own queues and session stores are ports.
 sealed Hidden from host to host
@@ -47,13 +47,27 @@ internal fn Personal.occurs_in(self, searched: Searched) -> Bool {
   reveal @hidden.occurs_in(searched)
 }
 
-internal fn Personal.scan(self, searched: Searched) -> Scan { reveal @hidden.scan(searched) }
+internal fn Personal.scan(self, searched: Searched) -> Scan {
+  claim result.is_for(searched.text.bytes, @contents(), 0)
+
+  reveal @hidden.scan(searched)
+}
 
 internal fn Personal.copy_end(self, searched: Searched, start: Size, edit scan: Scan) -> Int? {
+  proved require start < searched.text.size and scan.is_for(searched.text.bytes, @contents(), start)
+
+  claim scan.is_for(searched.text.bytes, @contents(), start + 1)
+  claim is_longest_copy(result, searched.text.bytes, start, @contents())
+
   reveal @hidden.copy_end(searched, start, edit scan)
 }
 
-internal fn Personal.is_short(self) -> Bool { not reveal @hidden.is_long }
+internal fn Personal.is_short(self) -> Bool {
+  claim result == not is_long_value(@contents())
+
+  not reveal @hidden.is_long
+}
+
 internal fn Personal.equals(self, bytes: [u8]) -> Bool { @bytes() == bytes }
 
 internal spec fn Personal.is_found_in(self, text: [u8]) -> Bool { holds_copy(text, @contents()) }

@@ -32,7 +32,14 @@ internal fn Searched.new(text: Str) -> Searched {
       and are_marks(marks, text.bytes, at)
 
     // Escapes can't overlap, since `%` isn't a digit. So reading from the start finds them all.
-    invariant if is_escape(text.bytes, at - 1) { next == at + 2 } else if is_escape(text.bytes, at - 2) { next == at + 1 } else { next <= at }
+    invariant if is_escape(text.bytes, at - 1) {
+      next == at + 2
+    } else if is_escape(text.bytes, at - 2) {
+      next == at + 1
+    } else {
+      next <= at
+    }
+
     invariant (decoded.last() == ' ') == is_after_gap(text.bytes, max(at, next))
 
     if at % block_size == 0 { marks.push(decoded.size) }

@@ -1,10 +1,16 @@
 // Finds the copies of a value in a text. A copy may be spaced in another way, and that of a long
 // value may be spelled in other ways too.
 
-part proofs/spelling
+part proofs/spelling, proofs/respacing
 
-import ./searched { Searched, escape_at, escaped_byte, fold, follows_gap, is_escape, is_gap }
-import ./spacing { even_out, evened, is_white, white_space }
+import ./searched {
+  Searched, byte_at, escape_at, escaped_byte, fold, folded, follows_gap, index_of, is_after_gap,
+  is_escape, is_gap, is_in_escape,
+}
+import ./spacing {
+  even_out, evened, is_single_spaced, is_white, is_white_at, words_are_even, place_of, squeezed,
+  squeezing_keeps_places, white_space,
+}
 
 // A value of fewer bytes keeps its case and isn't escaped, or the state OR would be in every error.
 const min_long_size = 6
@@ -22,6 +28,15 @@ internal type Pattern {
   has_percent: Bool,
   starts_with_digit: Bool,
 }
+  claim @words == evened(@exact.bytes, 0, @exact.size) and @is_long == is_long_value(@exact.bytes)
+  claim is_inner_part(@words, @inner_start, @inner_end)
+  claim if @is_long {
+    is_folding(@needle, @words, @words.size)
+  } else {
+    is_first_word(@needle, @words)
+  }
+  claim @has_percent == @words.has('%')
+  claim @starts_with_digit == (@words.size > 0 and digit_of(@words[0]) < 16)
 
 internal fn Pattern.new(take exact: Text) -> Pattern {
   claim result.exact == old exact
@@ -41,18 +56,25 @@ internal fn Pattern.new(take exact: Text) -> Pattern {
 }
 
 fn fold_gaps(words: [u8]) -> List<u8> {
-  var folded = List<u8>()
-  folded.reserve(words.size)
-  for byte in words {
-    if fold(byte) != ' ' or folded.last() != ' ' { folded.push(fold(byte)) }
+  claim is_folding(result, words, words.size)
+
+  var needle = List<u8>()
+  needle.reserve(words.size)
+  for at, byte in words {
+    invariant is_folding(needle, words, at)
+
+    if fold(byte) != ' ' or needle.last() != ' ' { needle.push(fold(byte)) }
   }
 
-  folded
+  needle
 }
 
 // Returns whether any stretch of the text is a copy of the value.
 internal fn Pattern.occurs_in(self, searched: Searched) -> Bool {
   claim result == holds_copy(searched.text.bytes, @exact.bytes)
+
+  proof needle_is_at_copies(self, searched)
+  proof a_copy_is_widest(searched.text.bytes, @exact.bytes, searched.text.size)
 
   // Most values aren't in most texts, and this says so sooner.
   may_be_hidden =
@@ -70,24 +92,40 @@ internal type Scan { start: Size, digit: Size }
 internal fn Scan.next(self) -> Size { min(@start, @digit) }
 
 internal fn Pattern.scan(self, searched: Searched) -> Scan {
+  claim result.is_for(searched.text.bytes, @exact.bytes, 0)
+
   Scan { start: @next_start(searched, 0), digit: @next_digit(searched, 0) }
 }
 
 // Returns where the longest copy that begins at `start` ends, and moves the scan past `start`.
 internal fn Pattern.copy_end(self, searched: Searched, start: Size, edit scan: Scan) -> Int? {
+  proved require start < searched.text.size
+    and scan.is_for(searched.text.bytes, @exact.bytes, start)
+
+  claim scan.is_for(searched.text.bytes, @exact.bytes, start + 1)
+  claim is_longest_copy(result, searched.text.bytes, start, @exact.bytes)
+
   if scan.start <= start { scan.start = @next_start(searched, start + 1) }
   if scan.digit <= start { scan.digit = @next_digit(searched, start + 1) }
-  @spelling_end(searched.text.bytes, start)
+  if @words.is_empty() { none } else { @spelling_end(searched.text.bytes, start) }
 }
 
 // Trying each start would do, but could take the two sizes multiplied, where a search for the
 // needle takes their sum.
 fn Pattern.next_start(self, searched: Searched, from: Size) -> Size {
+  spec value = @exact.bytes
+
+  claim result == searched.text.size or begins_copy(searched.text.bytes, result, value)
+  claim skips_no_start(searched.text.bytes, value, from, result)
+
   text = searched.text.bytes
   if @words.is_empty() { return text.size }
   var at = from
   while at < text.size {
+    invariant skips_no_start(text, value, from, at)
+
     at = @next_needle(searched, at) else break
+    proof runs_extend_back(self, text, at)
     if not @extends_back(text, at) and @spelling_end(text, at) is not none { return at }
     at += 1
   }
@@ -96,6 +134,16 @@ fn Pattern.next_start(self, searched: Searched, from: Size) -> Size {
 }
 
 fn Pattern.next_needle(self, searched: Searched, from: Size) -> Size? {
+  spec text = searched.text.bytes
+
+  proved require from < text.size and not @words.is_empty()
+
+  claim if result is some(found) { from <= found <= text.size }
+  claim every start in from..(result else text.size) {
+    (@is_long and is_in_escape(text, start)) or not begins_copy(text, start, @exact.bytes)
+  }
+
+  proof needle_is_at_copies(self, searched)
   if not @is_long {
     return from + try searched.text.bytes[from..].find_bytes(@needle)
   }
@@ -112,11 +160,21 @@ fn Pattern.extends_back(self, text: [u8], at: Size) -> Bool {
 }
 
 fn Pattern.next_digit(self, searched: Searched, from: Size) -> Size {
+  spec value = @exact.bytes
+
+  claim result == searched.text.size or begins_copy(searched.text.bytes, result, value)
+  claim skips_no_digit(searched.text.bytes, value, from, result)
+
   (text, escapes) = (searched.text.bytes, searched.escapes[..])
   if not @is_long or not @starts_with_digit { return text.size }
   first = fold(@words[0])
-  for escape in escapes[escapes.partition_point(at => at + 2 < from)..] {
+  for place in escapes.partition_point(at => at + 2 < from)..escapes.size {
+    invariant skips_no_digit(text, value, from, escapes.get(place) else text.size)
+
+    escape = escapes[place]
     for at in max(escape + 1, from)..escape + 3 {
+      invariant skips_no_digit(text, value, from, at)
+
       if fold(text[at]) == first and @spelling_end(text, at) is not none { return at }
     }
   }
@@ -132,8 +190,26 @@ data Reading { at: Int, done: Int }
 fn Pattern.spelling_end(self, text: [u8], start: Size) -> Int? {
   require start <= text.size
 
+  claim every end in 0..=text.size {
+    if @spells(text, start, end, 0) { result is some(furthest) and end <= furthest }
+  }
+
+  claim if result is some(end) { @spells(text, start, end, 0) }
+
   var at: Int = start, done = 0, untried = List<Reading>(), furthest: Int? = none
   loop {
+    // Every reading that's being followed is a true one, and none that could end further is lost.
+    invariant @is_true_reading(text, start, at, done)
+    invariant every other in untried { @is_true_reading(text, start, other.at, other.done) }
+    invariant if furthest is some(found) { @spells(text, start, found, 0) }
+    invariant every end in 0..=text.size {
+      if @spells(text, start, end, 0) {
+        (furthest is some(found) and end <= found)
+          or @spells(text, at, end, done)
+          or any other in untried { @spells(text, other.at, end, other.done) }
+      }
+    }
+
     if done == @words.size {
       furthest = max(furthest else at, at)
     } else if at < text.size {
@@ -162,6 +238,9 @@ fn Pattern.spelling_end(self, text: [u8], start: Size) -> Int? {
 // The reading that's furthest behind goes last and is tried next, so that two which meet are only
 // followed once. Otherwise `%20 %20 %20 …` would have exponentially many.
 fn add_reading(edit untried: List<Reading>, reading: Reading) {
+  claim untried.has(reading) and every other in old untried { untried.has(other) }
+  claim every other in untried { other == reading or (old untried).has(other) }
+
   place = untried.partition_point(other => (other.at, other.done) > (reading.at, reading.done))
   if untried.get(place) != reading { untried.insert(place, reading) }
 }
@@ -172,6 +251,10 @@ fn is_exactly(byte: u8, wanted: u8) -> Bool {
 
 // Returns whether the space or plus sign that's spelled at `at` may take what follows too.
 fn Pattern.takes_more(self, text: [u8], at: Size, done: Size) -> Bool {
+  proved require done < @words.size and is_gap(@words[done])
+
+  claim result == may_repeat(text, at, @words, done, @is_long)
+
   byte = @words[done]
   if not @is_long { return byte == ' ' }
   if not (@inner_start <= done < @inner_end) { return false }
@@ -185,6 +268,14 @@ internal spec fn holds_copy(text: [u8], value: [u8]) -> Bool {
   any start in 0..text.size {
     any end in 0..=text.size { is_copy(text, start, end, value) }
   }
+}
+
+// `found` is where the longest copy that begins at `start` ends, or none if no copy begins there.
+internal spec fn is_longest_copy(found: Int?, text: [u8], start: Int, value: [u8]) -> Bool {
+  (if found is some(longest) { is_copy(text, start, longest, value) } else { true })
+    and every end in 0..=text.size {
+      if is_copy(text, start, end, value) { found is some(longest) and end <= longest }
+    }
 }
 
 // The stretch of the text from `start` to `end` is a copy of the value.

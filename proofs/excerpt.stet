@@ -1,9 +1,87 @@
-// Why no copy is left between an excerpt's masks.
+// Why the search misses no copy, and why none is left between an excerpt's masks.
 
 part of excerpt
 
-spec fn are_scans(scans: [Scan], searched: Searched, start: Int, values: [Personal]) -> Bool {
+spec fn are_scans(scans: [Scan], text: [u8], start: Int, values: [Personal]) -> Bool {
   scans.size == values.size
+    and every at, scan in scans { scan.is_for(text, values[at].contents(), start) }
+}
+
+spec fn is_chosen(found: Stretch, text: [u8], values: [Personal]) -> Bool {
+  0 <= found.position < values.size
+    and is_copy(text, found.start, found.end, values[found.position].contents())
+    and if is_long_value(values[found.position].contents()) {
+      is_taken(found, text, values) and not is_short_copy(text, found.start, found.end, values)
+    }
+}
+
+// Every copy that begins before `limit` ends by `covered`.
+spec fn end_by(covered: Int, text: [u8], limit: Int, values: [Personal]) -> Bool {
+  every start in 0..limit {
+    every end in 0..=text.size {
+      if is_any_copy(text, start, end, values) { end <= covered }
+    }
+  }
+}
+
+proof fn value_is_not_due(
+  scan: Scan,
+  text: [u8],
+  start: Int,
+  covered: Int,
+  values: [Personal],
+  position: Int,
+) {
+  require 0 <= position < values.size and end_by(covered, text, start, values)
+  require scan.is_for(text, values[position].contents(), start) and scan.next() > start
+
+  claim every end in 0..=text.size {
+    if is_copy(text, start, end, values[position].contents()) { end <= covered }
+  } by {
+    prove not is_widest_copy(text, start, end, values[position].contents())
+  }
+}
+
+proof fn nothing_is_due(scans: [Scan], text: [u8], start: Int, covered: Int, values: [Personal]) {
+  require are_scans(scans, text, start, values) and end_by(covered, text, start, values)
+  require every scan in scans { scan.next() > start }
+
+  claim end_by(covered, text, start + 1, values)
+
+  prove every position in 0..values.size {
+    every end in 0..=text.size {
+      if is_copy(text, start, end, values[position].contents()) { end <= covered }
+    }
+  } by {
+    value_is_not_due(scans[position], text, start, covered, values, position)
+  }
+}
+
+proof fn nothing_goes_whole(copies: [Stretch], text: [u8], values: [Personal]) {
+  require are_remaining(copies, text, values)
+
+  claim not must_go_whole(text, values)
+
+  prove every start in 0..text.size {
+    every end in 0..=text.size {
+      if remains(text, start, end, values) {
+        any found in copies { found.start == start and found.end == end }
+      }
+    }
+  }
+
+  prove every found in copies { not is_overlapped(text, found.start, found.end, values) }
+  prove every found in copies { not is_short_copy(text, found.start, found.end, values) }
+}
+
+// The stretch from `from` to `to` has at most one byte of each of the copies, which is white space.
+spec fn is_between(copies: [Stretch], text: [u8], from: Int, to: Int) -> Bool {
+  0 <= from <= to <= text.size and every found in copies {
+    found.end <= from
+      or to <= found.start
+      or (found.end == from + 1 and is_white_at(text, from))
+      or (found.start == to - 1 and is_white_at(text, to - 1))
+  }
 }
 
 proof fn part_is_clean(
@@ -14,8 +92,7 @@ proof fn part_is_clean(
   to: Int,
   value: Personal,
 ) {
-  require 0 <= from <= to <= text.size and cover(copies, text, text.size, values)
-  require every found in copies { found.end <= from or to <= found.start }
+  require is_between(copies, text, from, to) and cover(copies, text, text.size, values)
   require not value.is_found_in(text) or any each in values { identical(each, value) }
 
   claim not value.is_found_in(text[from..to])
@@ -26,14 +103,54 @@ proof fn part_is_clean(
     }
   } by {
     copy_in_part(text, from, to, start, end, value.contents())
+    white_byte_is_no_copy(text, from + start, value.contents())
+  }
+}
+
+proof fn part_is_between(copies: [Stretch], text: [u8], values: [Personal], at: Int) {
+  require are_replaceable(copies, text, values) and 0 <= at <= copies.size
+
+  claim is_between(copies, text, part_from(text, copies, at), part_to(text, copies, at))
+
+  if at > 0 {
+    white_byte_is_no_copy(text, copies[at - 1].start, values[copies[at - 1].position].contents())
+  }
+
+  if at < copies.size {
+    white_byte_is_no_copy(text, copies[at].start, values[copies[at].position].contents())
   }
 }
 
 // Nor is there one in a part that's been evened out.
 internal proof fn part_has_no_copy(copies: [Stretch], text: [u8], values: [Personal], at: Int) {
   spec found = values.filter(value => value.is_found_in(text))
+  spec (from, to) = (part_from(text, copies, at), part_to(text, copies, at))
 
   require are_remaining(copies, text, found) and 0 <= at <= copies.size
 
-  claim every value in values { not value.is_found_in(even_part(text, copies, at)) }
+  claim every value in values { not value.is_found_in(even_part(text, copies, at)) } by {
+    part_is_between(copies, text, found, at)
+    part_is_clean(copies, text, found, from, to, value)
+    evening_makes_no_copy(text, from, to, value.contents())
+  }
+}
+
+// Only the first part begins the text, and only the last ends it.
+internal proof fn parts_are_inside(copies: [Stretch], text: [u8], values: [Personal]) {
+  require are_remaining(copies, text, values)
+
+  claim every at in 0..=copies.size {
+    0 <= part_from(text, copies, at) <= part_to(text, copies, at) <= text.size
+      and (at == 0 or part_from(text, copies, at) > 0)
+      and (at == copies.size or part_to(text, copies, at) < text.size)
+  } by {
+    part_is_between(copies, text, values, at)
+    if at > 0 {
+      white_byte_is_no_copy(text, copies[at - 1].start, values[copies[at - 1].position].contents())
+    }
+
+    if at < copies.size {
+      white_byte_is_no_copy(text, copies[at].start, values[copies[at].position].contents())
+    }
+  }
 }

@@ -48,11 +48,12 @@ internal spec fn is_decoding(decoded: [u8], text: [u8], end: Int) -> Bool {
 internal spec fn are_escapes(escapes: [Size], text: [u8], end: Int) -> Bool {
   (every place, at in escapes {
     at < end and is_escape(text, at) and every earlier in 0..place { escapes[earlier] < at }
-  }) and every at in 0..end {
-    if is_escape(text, at) {
-      any listed in escapes { listed == at }
+  })
+    and every at in 0..end {
+      if is_escape(text, at) {
+        any listed in escapes { listed == at }
+      }
     }
-  }
 }
 
 spec fn are_marks(marks: [Size], text: [u8], end: Int) -> Bool {

@@ -52,6 +52,11 @@ test "white space at a value's ends doesn't count toward its size" {
   expect as_excerpt("hello ANN", guarded) == "hello ANN"
 }
 
+test "a short value's copy takes the whole excerpt, even if it's a long one's too" {
+  guarded = each(["A Li", "A   Li"], ["A   Li", "A Li"])
+  expect as_excerpt("for A   Li", guarded) == pseudonym("for A   Li")
+}
+
 test "white space that's read as a value's plus sign stays outside its pseudonym" {
   guarded = ["+447700900123", "ann@example.com"]
   (phone, email) = (pseudonym(guarded[0]), pseudonym(guarded[1]))
