@@ -33,6 +33,7 @@ internal fn remaining_copies(searched: Searched, values: [Personal]) -> List<Str
       covered == 0
     }
 
+    // No scan has skipped a copy, apart from one that's inside an earlier one.
     invariant are_scans(scans, text, start, values) and end_by(covered, text, start, values)
     invariant every scan in scans { soonest <= scan.next() }
 
@@ -88,10 +89,6 @@ fn longest_copy(
 
   var best: Stretch? = none
   for position, value in values {
-    invariant scans.size == values.size and every at, scan in scans {
-      scan.is_for(text, values[at].contents(), if at < position { start + 1 } else { start })
-    }
-
     invariant every at in 0..position {
       every end in 0..=text.size {
         if is_copy(text, start, end, values[at].contents()) { end <= (best?.end else covered) }

@@ -40,8 +40,6 @@ internal fn Searched.new(text: Str) -> Searched {
       next <= at
     }
 
-    invariant (decoded.last() == ' ') == is_after_gap(text.bytes, max(at, next))
-
     if at % block_size == 0 { marks.push(decoded.size) }
     if at < next { continue }
     var byte = fold(plain)
@@ -66,7 +64,6 @@ internal fn Searched.find_decoded(self, needle: [u8], from: Size) -> Size? {
     not appears_at(@decoded, needle, index_of(@text.bytes, at))
   }
 
-  proof counts_rise(@text.bytes)
   index = if from == 0 { 0 } else { @index_at(from) }
   max(from, @position_of(index + try @decoded[index..].find_bytes(needle)))
 }
@@ -80,8 +77,6 @@ fn Searched.index_at(self, position: Size) -> Int {
   block = position / block_size
   var count = @marks[block]
   for at in block * block_size..position + 1 {
-    invariant count == count_before(@text.bytes, at)
-
     if begins_decoded_byte(@text.bytes, at) { count += 1 }
   }
 

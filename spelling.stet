@@ -60,9 +60,7 @@ fn fold_gaps(words: [u8]) -> List<u8> {
 
   var needle = List<u8>()
   needle.reserve(words.size)
-  for at, byte in words {
-    invariant is_folding(needle, words, at)
-
+  for byte in words {
     if fold(byte) != ' ' or needle.last() != ' ' { needle.push(fold(byte)) }
   }
 
@@ -122,8 +120,6 @@ fn Pattern.next_start(self, searched: Searched, from: Size) -> Size {
   if @words.is_empty() { return text.size }
   var at = from
   while at < text.size {
-    invariant skips_no_start(text, value, from, at)
-
     at = @next_needle(searched, at) else break
     proof runs_extend_back(self, text, at)
     if not @extends_back(text, at) and @spelling_end(text, at) is not none { return at }

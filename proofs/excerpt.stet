@@ -37,8 +37,6 @@ proof fn value_is_not_due(
 
   claim every end in 0..=text.size {
     if is_copy(text, start, end, values[position].contents()) { end <= covered }
-  } by {
-    prove not is_widest_copy(text, start, end, values[position].contents())
   }
 }
 
@@ -47,31 +45,12 @@ proof fn nothing_is_due(scans: [Scan], text: [u8], start: Int, covered: Int, val
   require every scan in scans { scan.next() > start }
 
   claim end_by(covered, text, start + 1, values)
-
-  prove every position in 0..values.size {
-    every end in 0..=text.size {
-      if is_copy(text, start, end, values[position].contents()) { end <= covered }
-    }
-  } by {
-    value_is_not_due(scans[position], text, start, covered, values, position)
-  }
 }
 
 proof fn nothing_goes_whole(copies: [Stretch], text: [u8], values: [Personal]) {
   require are_remaining(copies, text, values)
 
   claim not must_go_whole(text, values)
-
-  prove every start in 0..text.size {
-    every end in 0..=text.size {
-      if remains(text, start, end, values) {
-        any found in copies { found.start == start and found.end == end }
-      }
-    }
-  }
-
-  prove every found in copies { not is_overlapped(text, found.start, found.end, values) }
-  prove every found in copies { not is_short_copy(text, found.start, found.end, values) }
 }
 
 // The stretch from `from` to `to` has at most one byte of each of the copies, which is white space.
@@ -107,21 +86,7 @@ proof fn part_is_clean(
   }
 }
 
-proof fn part_is_between(copies: [Stretch], text: [u8], values: [Personal], at: Int) {
-  require are_replaceable(copies, text, values) and 0 <= at <= copies.size
-
-  claim is_between(copies, text, part_from(text, copies, at), part_to(text, copies, at))
-
-  if at > 0 {
-    white_byte_is_no_copy(text, copies[at - 1].start, values[copies[at - 1].position].contents())
-  }
-
-  if at < copies.size {
-    white_byte_is_no_copy(text, copies[at].start, values[copies[at].position].contents())
-  }
-}
-
-// Nor is there one in a part that's been evened out.
+// No part holds a copy, even once it's been evened out.
 internal proof fn part_has_no_copy(copies: [Stretch], text: [u8], values: [Personal], at: Int) {
   spec found = values.filter(value => value.is_found_in(text))
   spec (from, to) = (part_from(text, copies, at), part_to(text, copies, at))
@@ -129,7 +94,6 @@ internal proof fn part_has_no_copy(copies: [Stretch], text: [u8], values: [Perso
   require are_remaining(copies, text, found) and 0 <= at <= copies.size
 
   claim every value in values { not value.is_found_in(even_part(text, copies, at)) } by {
-    part_is_between(copies, text, found, at)
     part_is_clean(copies, text, found, from, to, value)
     evening_makes_no_copy(text, from, to, value.contents())
   }
@@ -144,7 +108,6 @@ internal proof fn parts_are_inside(copies: [Stretch], text: [u8], values: [Perso
       and (at == 0 or part_from(text, copies, at) > 0)
       and (at == copies.size or part_to(text, copies, at) < text.size)
   } by {
-    part_is_between(copies, text, values, at)
     if at > 0 {
       white_byte_is_no_copy(text, copies[at - 1].start, values[copies[at - 1].position].contents())
     }

@@ -38,11 +38,7 @@ proof fn first_plus_takes_gap(text: [u8], at: Int, words: [u8], done: Int) {
   decreases text.size - at
 
   next = after_byte(text, at)
-  if begins_spelling(text, next, words, done + 1, true) {
-    prove every end in 0..=text.size {
-      if spells(text, next, end, words, done + 1, true) { spells(text, at, end, words, done, true) }
-    }
-  } else {
+  if not begins_spelling(text, next, words, done + 1, true) {
     first_plus_takes_gap(text, next, words, done)
   }
 }
@@ -57,17 +53,9 @@ proof fn last_plus_takes_gap(text: [u8], at: Int, end: Int, words: [u8], done: I
 
   next = after_byte(text, at)
   if done + 1 == words.size {
-    prove spells(text, next, next, words, done + 1, true)
     prove spells(text, at, next, words, done, true)
   } else {
-    prove not may_repeat(text, next, words, done, true)
-    prove is_gap_at(text, next) and spells(text, after_byte(text, next), end, words, done + 1, true)
     last_plus_takes_gap(text, next, end, words, done + 1)
-    prove every other in 0..=text.size {
-      if spells(text, next, other, words, done + 1, true) {
-        spells(text, at, other, words, done, true)
-      }
-    }
   }
 }
 
@@ -83,13 +71,9 @@ proof fn run_may_be_longer(text: [u8], at: Int, words: [u8], done: Int, is_long:
         begins_spelling(text, at, words, done, is_long)
       }
     } by {
-      prove is_gap(words[done])
-      if not is_long {
-        prove spells(text, at, end, words, done, is_long)
-      } else if are_plus_signs(words, done, words.size) {
+      if is_long and are_plus_signs(words, done, words.size) {
         last_plus_takes_gap(text, at, end, words, done)
-      } else {
-        prove is_inner_gap(words, done)
+      } else if is_long {
         run_takes_gap(text, at, end, words, done, done)
       }
     }
@@ -114,16 +98,7 @@ proof fn one_more_byte(
   claim goes_on(text, at, words, done, is_long)
 
   if is_long and are_plus_signs(words, 0, then) {
-    prove is_gap_at(text, at) and next == after_byte(text, at)
     if then > done { first_plus_takes_gap(text, at, words, done) }
-  } else {
-    prove every end in 0..=text.size {
-      if spells(text, next, end, words, then, is_long) {
-        spells(text, at, end, words, done, is_long)
-      }
-    }
-
-    prove begins_spelling(text, at, words, done, is_long)
   }
 }
 
@@ -132,18 +107,6 @@ spec fn is_squeezing(even: [u8], part: [u8]) -> Bool {
     place_of(part, at) < even.size
       and even[place_of(part, at)] == if is_white(part[at]) { ' ' } else { part[at] }
   }
-}
-
-proof fn escape_is_unsqueezed(even: [u8], part: [u8], at: Int) {
-  require is_squeezing(even, part) and 0 <= at < part.size and is_escape(even, place_of(part, at))
-
-  claim is_escape(part, at) and escaped_byte(part, at) == escaped_byte(even, place_of(part, at))
-  claim place_of(part, at + 3) == place_of(part, at) + 3
-
-  prove part[at] == '%' and place_of(part, at + 1) == place_of(part, at) + 1
-  prove at + 1 < part.size and part[at + 1] == even[place_of(part, at) + 1]
-  prove place_of(part, at + 2) == place_of(part, at) + 2
-  prove at + 2 < part.size and part[at + 2] == even[place_of(part, at) + 2]
 }
 
 proof fn spelling_is_unsqueezed(
@@ -166,21 +129,16 @@ proof fn spelling_is_unsqueezed(
 
   if done == words.size {
     prove spells(part, at, at, words, done, is_long)
-    prove begins_spelling(part, at, words, done, is_long)
   } else if is_white_at(part, at) and is_white_at(part, at + 1) {
     spelling_is_unsqueezed(even, part, at + 1, end, words, done, is_long)
     run_may_be_longer(part, at, words, done, is_long)
   } else {
-    prove 0 <= done < words.size and at < part.size and place_of(part, at + 1) == place + 1
-    prove not (is_white_at(even, place) and is_white_at(even, place + 1))
     repeats = may_repeat(even, place, words, done, is_long)
-    prove if repeats { may_repeat(part, at, words, done, is_long) }
     is_plain = is_written_plainly(even, place, words[done], is_long)
       and (spells(even, place + 1, end, words, done + 1, is_long)
         or (repeats and spells(even, place + 1, end, words, done, is_long)))
     size = if is_plain { 1 } else { 3 }
     then = if spells(even, place + size, end, words, done + 1, is_long) { done + 1 } else { done }
-    if not is_plain { escape_is_unsqueezed(even, part, at) }
     spelling_is_unsqueezed(even, part, at + size, end, words, then, is_long)
     one_more_byte(part, at, at + size, words, done, then, is_long)
   }
@@ -195,8 +153,6 @@ proof fn squeezing_makes_no_copy(part: [u8], start: Int, end: Int, value: [u8]) 
 
   words_are_even(value)
   squeezing_keeps_places(part, part.size)
-  prove part[..part.size] == part
-  prove is_squeezing(squeezed(part), part)
   prove every at in 0..part.size {
     if place_of(part, at) == start { goes_on(part, at, words, 0, is_long) }
   } by {
@@ -204,11 +160,6 @@ proof fn squeezing_makes_no_copy(part: [u8], start: Int, end: Int, value: [u8]) 
   }
 
   prove any at in 0..=part.size { begins_spelling(part, at, words, 0, is_long) }
-  prove every at in 0..=part.size {
-    every other in 0..=part.size {
-      if spells(part, at, other, words, 0, is_long) { is_copy(part, at, other, value) }
-    }
-  }
 }
 
 internal proof fn evening_makes_no_copy(text: [u8], from: Int, to: Int, value: [u8]) {
@@ -219,7 +170,6 @@ internal proof fn evening_makes_no_copy(text: [u8], from: Int, to: Int, value: [
   claim if holds_copy(even, value) { holds_copy(text[from..to], value) }
 
   dropped = if from == 0 and whole.first() == ' ' { 1 } else { 0 }
-  prove dropped + even.size <= whole.size and even == whole[dropped..dropped + even.size]
   prove every start in 0..even.size {
     every end in 0..=even.size {
       if is_copy(even, start, end, value) { holds_copy(text[from..to], value) }
@@ -251,9 +201,7 @@ pub proof fn respacing_hides_nothing(text: [u8], from: Int, to: Int, value: [u8]
 
   quoted = text[from..to]
   words_spell_themselves(words, 0, is_long_value(value))
-  prove is_copy(words, 0, words.size, value)
   evening_makes_no_copy(quoted, 0, quoted.size, value)
-  prove quoted[0..quoted.size] == quoted
   prove every start in 0..quoted.size {
     every end in 0..=quoted.size {
       if is_copy(quoted, start, end, value) { holds_copy(text, value) }

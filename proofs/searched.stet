@@ -60,24 +60,3 @@ spec fn are_marks(marks: [Size], text: [u8], end: Int) -> Bool {
   marks.size == (end + block_size - 1) / block_size
     and every block, mark in marks { mark == count_before(text, block * block_size) }
 }
-
-proof fn count_rises(text: [u8], from: Int, to: Int) {
-  require from <= to
-
-  claim count_before(text, from) <= count_before(text, to)
-  decreases to - from
-
-  if from < to { count_rises(text, from, to - 1) }
-}
-
-proof fn counts_rise(text: [u8]) {
-  claim every from in 0..=text.size {
-    every to in from..=text.size { count_before(text, from) <= count_before(text, to) }
-  }
-
-  prove every from in 0..=text.size {
-    every to in from..=text.size { count_before(text, from) <= count_before(text, to) }
-  } by {
-    count_rises(text, from, to)
-  }
-}

@@ -129,15 +129,8 @@ proof fn spelling_is_match(pattern: Pattern, searched: Searched, at: Int, end: I
   prove not is_in_escape(text, next) and is_after_gap(text, next) == is_gap(words[done])
   prove index_of(text, next - 1) == index_of(text, at)
   if pattern.spells(text, next, end, done + 1) {
-    if done + 1 < words.size {
-      prove is_gap(byte_at(text, next)) == is_gap(words[done + 1])
-      prove index_of(text, next) - needle_index(words, done + 1) == offset
-      spelling_is_match(pattern, searched, next, end, done + 1)
-    }
+    if done + 1 < words.size { spelling_is_match(pattern, searched, next, end, done + 1) }
   } else {
-    prove pattern.spells(text, next, end, done) and is_gap(words[done])
-    prove is_gap(byte_at(text, next))
-    prove index_of(text, next) == index_of(text, at)
     spelling_is_match(pattern, searched, next, end, done)
   }
 }
@@ -180,8 +173,6 @@ proof fn run_takes_gap(text: [u8], at: Int, end: Int, words: [u8], done: Int, in
 
   if not may_repeat(text, at, words, done, true) {
     next = after_byte(text, at)
-    prove not may_repeat(text, next, words, done, true)
-    prove is_gap_at(text, next) and spells(text, after_byte(text, next), end, words, done + 1, true)
     run_takes_gap(text, next, end, words, done + 1, max(inner, done + 1))
   }
 }
@@ -197,7 +188,6 @@ proof fn runs_extend_back(pattern: Pattern, text: [u8], at: Int) {
     if is_copy(text, at, end, pattern.exact.bytes) {
       before = if is_gap(text[at - 1]) { at - 1 } else { at - 3 }
       run_takes_gap(text, before, end, pattern.words, 0, pattern.inner_start)
-      prove is_copy(text, before, end, pattern.exact.bytes)
     }
   }
 }
