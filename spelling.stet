@@ -8,8 +8,8 @@ import ./searched {
   is_escape, is_gap, is_in_escape,
 }
 import ./spacing {
-  even_out, evened, is_single_spaced, is_white, is_white_at, words_are_even, place_of, squeezed,
-  squeezing_keeps_places, white_space,
+  even_out, evened, is_single_spaced, is_white, is_white_at, place_of, squeezed,
+  squeezing_keeps_places, white_space, words_are_even,
 }
 
 // A value of fewer bytes keeps its case and isn't escaped, or the state OR would be in every error.
@@ -17,7 +17,7 @@ const min_long_size = 6
 
 // A value, made ready to be searched for. `words` is the value evened out, and `inner_start` to
 // `inner_end` is the part of that inside any plus signs at its ends. `needle` is quick to look for,
-// and is wherever a copy is: in the decoded text, or for a short value in the text itself.
+// in the decoded text or for a short value in the text itself, and shows where a copy may be.
 internal type Pattern {
   internal readonly exact: Text,
   internal readonly is_long: Bool,
@@ -208,7 +208,7 @@ fn Pattern.spelling_end(self, text: [u8], start: Size) -> Int? {
 
     if done == @words.size {
       furthest = max(furthest else at, at)
-    } else if at < text.size {
+    } else if text.size - at >= @words.size - done {
       (byte, wanted) = (text[at], fold(@words[done]))
       repeats = wanted == ' ' and @takes_more(text, at, done)
       if escape_at(text, at) is some(escaped) and fold(escaped) == wanted and @is_long {

@@ -71,5 +71,6 @@ test "a byte is only spelled by itself, its other case, or among plus signs and 
 test "a value that can be read in very many ways doesn't stall the search" {
   expect is_in("{"%20 ".repeat(120)}b", "{"%20 ".repeat(60)}b")
   expect not is_in("%20 ".repeat(120), "{"%20 ".repeat(60)}b")
+  expect is_in("%20 ".repeat(10_000), "%20 ".repeat(10_000))
   expect not is_in("a{"  +".repeat(60)}b", "a{"+".repeat(181)}b")
 }
