@@ -150,7 +150,8 @@ for quoted in 'value' 'value.upper_ascii()' 'value.percent_encode()' '"%{value}%
   run 'values = List.filled_by(5000, n => "{if n % 2 == 0 { "+" } else { "" }}44 {n} Elm Row")
     reply = values.reversed().map(value => "no such customer, and none like it: <{'"$quoted"'}>\n")
     guarded = (values + ["Elm Row"]).map(value => pseudolog.wrap(value))
-    pseudolog.info(pseudolog.guard(session, guarded), "sent", [field.excerpt("reply", reply.join(""))])' 3
+    fields = [field.excerpt("reply", reply.join(""))]
+    pseudolog.info(pseudolog.guard(session, guarded), "sent", fields)' 3
   test "$(grep -o '<[ %]\?p_[a-z]\{16\}%\?>' lines.log | sort -u | wc -l)" -eq 5000
 done
 
@@ -193,6 +194,7 @@ refuse not-public 'Log.line("{email.bytes()}")'
 refuse not-public 'Log.line("{email.occurs_in("ann@example.com")}")'
 refuse not-public 'Log.line("{email.equals("ann@example.com".bytes)}")'
 refuse not-public 'Log.line("{email.is_short()}")'
+refuse not-public '_ = email.scan("ann@example.com")'
 refuse not-public '_ = pseudolog.Logger.stamp()'
 refuse private-field 'Log.line("{pseudolog.new(1h, []).keyring.secrets.size}")'
 refuse not-listed 'Log.line("{field.entries_of([field.personal("to", email)]).size}")'

@@ -23,7 +23,8 @@ data KnownRandom { is_known: Bool }
 KnownRandom is Random {
   forward below
   fn bytes(self, size: Int) -> List<u8> {
-    if @is_known { List.filled_by(size, at => u8.wrap(at * at * 37 + 101)) } else { Random.bytes(size) }
+    if not @is_known { return Random.bytes(size) }
+    List.filled_by(size, at => u8.wrap(at * at * 37 + 101))
   }
 }
 
@@ -41,8 +42,8 @@ fn serve() {
   end = Clock.monotonic() + 60s
   match work {
     "compute" => while Clock.monotonic() < end {}
-    "write" => pseudolog.info(pseudolog.wrap("id"), "long", [field.text("note", "x".repeat(1 << 22))])
-    "search" => pseudolog.info(session, "slow", List.filled(100_000, field.text("note", "it was sent")))
+    "write" => pseudolog.info(pseudolog.wrap("id"), "long", [field.text("n", "x".repeat(1 << 22))])
+    "search" => pseudolog.info(session, "slow", List.filled(100_000, field.text("n", "it was sent")))
     "excerpt" => pseudolog.info(session, "slow", [field.excerpt("note", "user ".repeat(2_000_000))])
     else => while Clock.monotonic() < end { log_email() }
   }
@@ -146,7 +147,7 @@ def check_two_periods(program):
 
 
 def keeps_secret(program, work, rotation, seconds):
-    """Returns whether the first line's secret is in memory that much later. Nobody reads the log."""
+    """Returns whether the first line's secret is in memory that much later. The log isn't read."""
     with running(program, subprocess.PIPE, WORK=work, ROTATION=rotation) as process:
         assert process.stdout.readline() == "logged\n"
         time.sleep(seconds)
