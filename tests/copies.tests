@@ -1,27 +1,13 @@
 // Compares lines with a plain reading of the rules for copies, on generated values and texts.
 
 import clock { FakeClock }
-import json { Json }
-import logging
 import pseudolog { Field, Logger, Personal, wrap }
 import random
 import system { FakeLog }
 import pseudolog/field
+import ./helpers { as_excerpt, guarding, id, pseudonym, reply_of }
 
 with Log = FakeLog.new(), Clock = FakeClock { frozen: true }, Logger = pseudolog.new(1h, [])
-
-data Written { note: Text }
-Written is Json
-
-// Returns what a line has for its field `note`.
-fn written(session: Personal, fields: [Field]) -> Text {
-  with Log = logging.JsonLogger.new() { pseudolog.info(session, "seen", fields) }
-  json.decode<Written>(Log.lines.pop() else panic("nothing was logged")).note
-}
-
-fn pseudonym(id: Str, value: Str) -> Text {
-  written(wrap(id), [field.personal("note", wrap(value))])
-}
 
 const white_space = ascii_set(" \t\r\n")
 const plus_or_white = ascii_set("+ \t\r\n")
@@ -105,7 +91,7 @@ fn with_pseudonyms(text: Str, values: [Text]) -> Text? {
     value = if copied.has(stretch) { stretch } else { copied[0] }
     before = if white_space.has(stretch[0]) { " " } else { "" }
     after = if white_space.has(stretch[stretch.size - 1]) { " " } else { "" }
-    expected.replace_range(found.start, found.end, "{before}{pseudonym(values[0], value)}{after}")
+    expected.replace_range(found.start, found.end, "{before}{pseudonym(value, values[0])}{after}")
   }
 
   expected
@@ -116,7 +102,7 @@ fn on_one_line(text: Str) -> Text {
 }
 
 fn expected_excerpt(text: Str, values: [Text]) -> Text {
-  on_one_line(with_pseudonyms(text, values) else pseudonym(values[0], text))
+  on_one_line(with_pseudonyms(text, values) else pseudonym(text, values[0]))
 }
 
 // There are few pieces, and they combine into escapes, so that a text can often be read two ways.
@@ -185,12 +171,11 @@ test "an ordinary text and an excerpt are written as the rules say" (seed: u64) 
   for _ in 0..10 {
     values = draw_values(edit rng)
     text = draw_text(values, edit rng)
-    id = values[0]
-    session = pseudolog.guard(wrap(id), [wrap(values[1]), wrap(values[2])])
+    session = pseudolog.guard(wrap(values[0]), [wrap(values[1]), wrap(values[2])])
     wrapped = values[3..].map(value => field.personal("value", wrap(value)))
-    expected = if copies_in(text, values).is_empty() { text } else { pseudonym(id, text) }
-    expect written(session, [field.text("note", text)] + wrapped) == expected
-    excerpt = written(session, [field.excerpt("note", text)] + wrapped)
+    expected = if copies_in(text, values).is_empty() { text } else { pseudonym(text, values[0]) }
+    expect reply_of(session, [field.text("reply", text)] + wrapped) == expected
+    excerpt = reply_of(session, [field.excerpt("reply", text)] + wrapped)
     expect excerpt == expected_excerpt(text, values)
 
     // However the rules apply, it's one line, and a reader finds no value around the pseudonyms.
@@ -204,7 +189,6 @@ test "an ordinary text and an excerpt are written as the rules say" (seed: u64) 
 // This doesn't use the model above, so it doesn't share a mistake in the rules.
 test "a value's words are never readable, however it and the text are spaced" (seed: u64) {
   var rng = random.new(seed)
-  id = "6f1c0a9e52d7"
   for _ in 0..10 {
     value = List
       .filled_by(1 + rng.below(8), _ => if rng.below(3) == 0 {
@@ -216,21 +200,20 @@ test "a value's words are never readable, however it and the text are spaced" (s
     if value.is_blank() { continue }
     text = "<{respace(value, edit rng)}>"
     (session, wrapped): (Personal, List<Field>) = if rng.below(2) == 0 {
-      (pseudolog.guard(wrap(id), [wrap(value)]), [])
+      (guarding([value]), [])
     } else {
       (wrap(id), [field.personal("value", wrap(value))])
     }
 
-    expect written(session, [field.text("note", text)] + wrapped) == pseudonym(id, text)
-    expect written(session, [field.excerpt("note", text)] + wrapped)
-      == if value.trim().size < 6 { pseudonym(id, text) } else { "<{pseudonym(id, value)}>" }
+    expect reply_of(session, [field.text("reply", text)] + wrapped) == pseudonym(text)
+    expect reply_of(session, [field.excerpt("reply", text)] + wrapped)
+      == if value.trim().size < 6 { pseudonym(text) } else { "<{pseudonym(value)}>" }
   }
 }
 
 // Each value has a plus sign or white space at an end, which its quotation has lost or kept.
 test "words and copies that white space kept apart are written one space apart" (seed: u64) {
   var rng = random.new(seed)
-  id = "6f1c0a9e52d7"
   ends = ["", "+", "++", "+ ", " +", " ", "\r\n"]
   values =
     List.filled_by(3, n => "{ends[rng.below(ends.size)]}4477 0{n}{ends[rng.below(ends.size)]}")
@@ -239,19 +222,17 @@ test "words and copies that white space kept apart are written one space apart" 
     value = values[rng.below(values.size)]
     (given, shown) = match rng.below(3) {
       0 => ("word", "word")
-      1 => (value, pseudonym(id, value))
-      else => (value.replace("+", draw_run(edit rng)), pseudonym(id, value))
+      1 => (value, pseudonym(value))
+      else => (value.replace("+", draw_run(edit rng)), pseudonym(value))
     }
 
     text.add("{given}{draw_run(edit rng)}")
     expected.push(shown)
   }
 
-  session = pseudolog.guard(wrap(id), values.map(value => wrap(value)))
-  excerpt = written(session, [field.excerpt("note", text)])
-  expect excerpt
+  expect as_excerpt(guarding(values.map(value => value[..])), text)
     == if with_pseudonyms(text, [id] + values) is none {
-      pseudonym(id, text)
+      pseudonym(text)
     } else {
       expected.join(" ")
     }

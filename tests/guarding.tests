@@ -2,39 +2,16 @@
 
 import clock { FakeClock }
 import logging
-import pseudolog { Field, Logger, Personal, Unwrapped, guard, wrap }
+import pseudolog { Logger, Personal, Unwrapped, guard, wrap }
 import system { FakeLog }
 import pseudolog/field
+import ./helpers { as_excerpt, as_text, guarding, hour_ms, id, line_of, pseudonym, reply_of }
 
 with Log = FakeLog.new(), Clock = FakeClock { frozen: true }, Logger = pseudolog.new(1h, ["email"])
 
-const id = "6f1c0a9e52d7"
-const hour_ms = 3_600_000
 const bounce = "550 no such mailbox ann@example.com"
 
-fn signed_in() -> Personal {
-  guard(wrap(id), [wrap("ann@example.com"), wrap("1 Elm Row")])
-}
-
-fn line_of(session: Personal, fields: [Field]) -> Text {
-  pseudolog.info(session, "seen", fields)
-  Log.lines.pop() else panic("nothing was logged")
-}
-
-// Returns what a line has for its first field, which is called `reply`.
-fn reply_of(session: Personal, fields: [Field]) -> Text {
-  line = line_of(session, fields)
-  after = line.cut_text(" reply=").1 else panic("the line has no reply")
-  after.strip_prefix(`"`)?.cut('"').0 else after
-}
-
-fn pseudonym(value: Str) -> Text { reply_of(wrap(id), [field.personal("reply", wrap(value))]) }
-
-fn as_text(session: Personal, text: Str) -> Text { reply_of(session, [field.text("reply", text)]) }
-
-fn as_excerpt(session: Personal, text: Str) -> Text {
-  reply_of(session, [field.excerpt("reply", text)])
-}
+fn signed_in() -> Personal { guarding(["ann@example.com", "1 Elm Row"]) }
 
 test "an ordinary text that holds a guarded value is replaced whole, in every period" {
   session = signed_in()
@@ -48,7 +25,7 @@ test "guarding writes nothing, adds no field and changes no pseudonym" {
   session = signed_in()
   expect Log.lines.is_empty()
   fields = [field.personal("email", wrap("ann@example.com")), field.text("plan", "team")]
-  expect line_of(session, fields) == line_of(wrap(id), fields)
+  expect line_of(:plain, session, fields) == line_of(:plain, wrap(id), fields)
 }
 
 test "the logger keeps no guarded value for a line with just the id" {
@@ -83,7 +60,7 @@ test "as a field or a guarded value, a session stands for its id alone" {
 test "an excerpt keeps its words, and shows each period's pseudonym for a guarded value" {
   session = signed_in()
   first = pseudonym("ann@example.com")
-  expect line_of(session, [field.excerpt("reply", bounce)])
+  expect line_of(:plain, session, [field.excerpt("reply", bounce)])
     == "info: seen at=\"2027-03-01T09:00:00.000Z\" period=501081 session=\"{pseudonym(id)}\""
       + " reply=\"550 no such mailbox {first}\""
   Clock.ms += hour_ms
@@ -95,7 +72,7 @@ test "an excerpt keeps its words, and shows each period's pseudonym for a guarde
 test "each spelling in an excerpt shows the pseudonym of the value that it copies" {
   (email, address) = (pseudonym("ann@example.com"), pseudonym("1 Elm Row"))
   request = "GET /ship?to=ANN%40Example.com&addr=1+Elm%20Row&sid=6F1C0A9E52D7"
-  expect line_of(signed_in(), [field.excerpt("reply", request)]).ends_with(
+  expect line_of(:plain, signed_in(), [field.excerpt("reply", request)]).ends_with(
     " session=\"{pseudonym(id)}\" reply=\"GET /ship?to={email}&addr={address}&sid={pseudonym(id)}\""
   )
 }
@@ -175,7 +152,7 @@ test "an excerpt under a declared name is refused, even at a level that's turned
 test "an excerpt is nested like any field, in a plain or a JSON line" {
   fields = [field.group("delivery", [field.excerpt("reply", bounce)])]
   expected = "\"550 no such mailbox {pseudonym("ann@example.com")}\""
-  expect line_of(signed_in(), fields).ends_with(" delivery.reply={expected}")
+  expect line_of(:plain, signed_in(), fields).ends_with(" delivery.reply={expected}")
   with Log = logging.JsonLogger.new() { pseudolog.info(signed_in(), "seen", fields) }
   expect Log.lines[0].ends_with(",\"delivery.reply\":{expected}}")
 }
