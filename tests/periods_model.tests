@@ -1,4 +1,4 @@
-// Uses the package as a program would, and compares its JSON lines with the spec's rules.
+// Compares JSON lines with a plain reading of the rules for periods, as the clock jumps both ways.
 
 import clock { FakeClock }
 import cores
