@@ -1,6 +1,7 @@
 import clock { FakeClock }
 import logging
 import system { FakeLog }
+import ./tests/helpers { signed_in }
 
 // The clock starts at 2027-03-01T09:00:00Z, which is the start of an hour.
 with Log = FakeLog.new(), Clock = FakeClock { frozen: true }
@@ -332,85 +333,6 @@ test "a field is refused even at a level that's turned off" with Logger = hourly
   }
 }
 
-test "an ordinary field that repeats a wrapped value is replaced too" with Logger = hourly() {
-  info(wrap("session-1"), "bounced", [
-    field.text("login", "ann@example.com"),
-    field.text("reason", "no such mailbox: ann@example.com"),
-    field.text("url", "/cart?id=session-1"),
-    field.number("reference", 9_31415926),
-    field.text("plan", "team"),
-    field.group("user", [
-      field.personal("email", wrap("ann@example.com")),
-      field.personal("account", wrap("31415926")),
-    ]),
-  ])
-
-  written = latest_line()
-  expect not ["ann@example.com", "session-1", "31415926"].any(value => written.contains(value))
-  expect value_in(written, "login") == value_in(written, "user.email")
-  expect ["reason", "url", "reference"].all(name => value_in(written, name).starts_with("p_"))
-  expect value_in(written, "plan") == "team"
-}
-
-test "an ordinary field that spells a wrapped value another way is replaced too"
-    with Logger = hourly() {
-  info(wrap("6f1c0a9e52d7"), "seen", [
-    field.text("query", "zo%c3%ab+smith"),
-    field.text("shouted", "ZOË SMITH"),
-    field.text("cookie", "sid=6F1C0A9E52D7"),
-    field.list("to", [[field.personal("name", wrap("Zoë Smith"))]]),
-  ])
-
-  written = latest_line()
-  expect value_in(written, "query") == logged_pseudonym("6f1c0a9e52d7", "zo%c3%ab+smith")
-  expect value_in(written, "shouted") == "ZOË SMITH"
-  expect value_in(written, "cookie") == logged_pseudonym("6f1c0a9e52d7", "sid=6F1C0A9E52D7")
-}
-
-// Every text of up to three letters from "aA1", so that values overlap in every way.
-fn short_text() -> Text {
-  List.filled_by(each(0..=3), _ => each("a", "A", "1")).join("")
-}
-
-test "a repeat is replaced however short it is, and wherever it is in the text"
-    with Logger = hourly() {
-  (value, note) = (short_text(), short_text())
-  info(wrap("session-x"), "seen", [field.text("note", note), field.personal("login", wrap(value))])
-  written = value_in(latest_line(), "note")
-  is_repeat = value != "" and note.replace(value, "") != note
-  expect written == if is_repeat { logged_pseudonym("session-x", note) } else { note }
-}
-
-test "a number that repeats a one-byte value is replaced" with Logger = hourly() {
-  (value, number) = each(("7", 7), ("7", 170), ("-", -5), ("0", 0))
-  info(wrap("session-x"), "seen", [
-    field.personal("login", wrap(value)),
-    field.number("count", number),
-  ])
-  written = value_in(latest_line(), "count")
-  expect written == logged_pseudonym("session-x", "{number}")
-}
-
-test "an empty wrapped value gets a pseudonym, and hides nothing else" with Logger = hourly() {
-  info(wrap(""), "seen", [field.personal("email", wrap("")), field.text("plan", "team")])
-  expect value_in(latest_line(), "email").starts_with("p_")
-  expect value_in(latest_line(), "plan") == "team"
-}
-
-// The @ rules out a chance match with the line's fixed text, which NOTES.md sets aside.
-test "no line has a wrapped value's bytes" (start: Text, before: Text, after: Text)
-    with Logger = hourly() {
-  value = "{start}@x"
-  fields = [
-    field.text("note", "{before}{value}{after}"),
-    field.list("to", [[field.personal("login", wrap(value))]]),
-  ]
-
-  info(wrap("session-1"), "seen", fields)
-  with Log = logging.JsonLogger.new() { info(wrap("session-1"), "seen", fields) }
-  expect Log.lines.size == 2 and not Log.lines.any(written => written.contains("@x"))
-}
-
 test "a secret is forgotten as its period ends, even if nothing more is logged"
     with Clock = FakeClock.new(), Logger = new(2500ms, []) {
   tasks.cancel_when(() => {
@@ -456,4 +378,30 @@ test "a secret is forgotten within a second if the clock is set past its period"
     _ = tasks.sleep(1s)
     expect Logger.keyring.secrets.is_empty()
   }, forget_on_schedule)
+}
+
+test "an excerpt under a declared name is refused, even at a level that's turned off"
+    with Logger = hourly() {
+  fields = [field.excerpt("email", each("ann@example.com", "hello"))]
+  expect info(signed_in(), "seen", fields) fails Unwrapped { name: "email" }
+  with Log = logging.JsonLogger.new(min_level: :info) {
+    expect debug(signed_in(), "seen", fields) fails Unwrapped { name: "email" }
+  }
+
+  expect Log.lines.is_empty()
+}
+
+test "a blank excerpt under a declared name is refused" with Logger = hourly() {
+  fields = [field.excerpt("email", "\n")]
+  expect info(signed_in(), "seen", fields) fails Unwrapped { name: "email" }
+  expect Log.lines.is_empty()
+}
+
+test "a message and a name keep their white space" with Logger = hourly() {
+  with Log = logging.JsonLogger.new() {
+    info(signed_in(), " seen  twice ", [field.excerpt(" the  reply ", " ok ")])
+  }
+
+  expect Log.lines[0].contains(`"msg":" seen  twice "`)
+  expect Log.lines[0].ends_with(`" the  reply ":"ok"}`)
 }

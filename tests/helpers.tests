@@ -15,10 +15,16 @@ with Log = FakeLog.new(), Clock = FakeClock { frozen: true }
 pub const id = "6f1c0a9e52d7"
 
 pub const hour_ms = 3_600_000
+pub const bounce = "550 no such mailbox ann@example.com"
 
 pub type Format = plain | json
 
 pub fn guarding(values: [Str]) -> Personal { guard(wrap(id), values.map(value => wrap(value))) }
+
+// Returns a session that guards Ann's email and address, and then any other values.
+pub fn signed_in(others: [Str] = []) -> Personal {
+  guarding(["ann@example.com", "1 Elm Row"] + others)
+}
 
 // Logs one line, and takes it back out of the log.
 pub fn line_of(format: Format, session: Personal, fields: [Field]) -> Text {
