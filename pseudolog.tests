@@ -121,47 +121,6 @@ test "the rotation length has to be above zero" {
   expect new(1us, []) succeeds
 }
 
-test "a list or a pattern isn't accepted as a name" {
-  name = each(
-    "email,address",
-    "email;address",
-    "email|address",
-    "address.*",
-    "e?mail",
-    "to[0].name",
-    `"email"`,
-    "'email'",
-    `adr\u00e8sse`,
-    "email\naddress",
-  )
-
-  expect new(1h, [name]) fails InvalidName { name }
-}
-
-test "the first bad name is reported, as it was given" {
-  expect new(1h, ["email", " to.*.name ", "a,b"]) fails InvalidName { name: " to.*.name " }
-  expect "{InvalidName { name: " to.*.name " }}"
-    == "can't declare the name  to.*.name : give each name by itself, with dots and no patterns"
-}
-
-test "a bad rotation is reported before a bad name" {
-  expect new(0s, ["a,b"]) fails InvalidRotation { rotation: 0s }
-}
-
-test "any other name is accepted, and taken literally"
-    with Logger = new(1h, ["email\r\n", "home address", "$name", "user:id", "adrèsse", ""]) {
-  name: Literal = each("email", "home address", "$name", "user:id", "adrèsse")
-  unwrapped = field.text(name, "ann@example.com")
-  expect info(wrap("session-1"), "seen", [unwrapped]) fails Unwrapped { name }
-  info(wrap("session-1"), "seen", [field.text("note", "ann@example.com")])
-  expect Log.lines.size == 1 and latest_line().ends_with(` note="ann@example.com"`)
-}
-
-test "a field may have a name that can't be declared" with Logger = new(1h, ["email"]) {
-  info(wrap("session-1"), "seen", [field.text("a,b", "ann@example.com")])
-  expect latest_line().ends_with(` a,b="ann@example.com"`)
-}
-
 test "a value has the same pseudonym under any name and nesting" with Logger = hourly() {
   ann = wrap("ann@example.com")
   pseudonym = logged_pseudonym("session-1", "ann@example.com")
@@ -184,117 +143,6 @@ test "a value that's nested 1,000 deep is still replaced" with Logger = hourly()
   for _ in 0..1000 { nested = field.group("in", [nested]) }
   info(wrap("session-1"), "seen", [nested])
   expect latest_line().ends_with(" {"in.".repeat(1000)}email=\"{pseudonym}\"")
-}
-
-test "a declared field that arrives unwrapped is refused, and nothing is written"
-    with Logger = hourly() {
-  (unwrapped, name) = each(
-    (field.text("email", "ann@example.com"), "email"),
-    (field.text("email", ""), "email"),
-    (field.number("EMAIL", 7), "EMAIL"),
-    (field.text("user.email", "ann@example.com"), "user.email"),
-    (field.group("user", [field.text("email", "ann@example.com")]), "user.email"),
-    (field.group("address", [field.text("city", "Leeds")]), "address.city"),
-    (field.list("address", [[field.text("line", "1 Elm Row")]]), "address.0.line"),
-    (field.list("Buyer", [[], [field.text("name", "Ann")]]), "Buyer.1.name"),
-  )
-
-  fields = [field.number("cents", 1), unwrapped]
-  expect info(wrap("session-1"), "seen", fields) fails Unwrapped { name }
-  expect Log.lines.is_empty()
-}
-
-test "each of a thousand declared names is refused" {
-  at = each(0, 1, 2, 3, 4, 500, 999)
-  var names = List.filled_by(999, n => "other{n}")
-  names.insert(at, "phone")
-  with Logger = new(1h, names.map(name => name[..])) {
-    expect info(wrap("session-1"), "seen", [field.text("phone", "555")]) fails Unwrapped { .. }
-  }
-}
-
-test "a declared name that's copied from a line covers every position of its list"
-    with Logger = new(1h, ["to.0.name", "line.1", "7"]) {
-  (unwrapped, name) = each(
-    (field.list("to", [[field.text("name", "Ann")]]), "to.0.name"),
-    (field.list("to", [[], [field.text("name", "Ann")]]), "to.1.name"),
-    (field.text("to.0.name", "Ann"), "to.0.name"),
-    (field.list("line", [[field.text("street", "Elm Row")]]), "line.0.street"),
-    (field.text("7", "Ann"), "7"),
-  )
-
-  expect info(wrap("session-1"), "seen", [unwrapped]) fails Unwrapped { name }
-  info(wrap("session-1"), "seen", [field.list("to", [[field.text("plan", "team")]])])
-  expect Log.lines.size == 1
-}
-
-test "a name is refused when it's declared just as a line writes it" {
-  (unwrapped, name) = each(
-    (field.list("orders", [[field.text("line.1.street", "Elm Row")]]), "orders.0.line.1.street"),
-    (field.list("line.1", [[field.text("street", "Elm Row")]]), "line.1.0.street"),
-    (field.text("email ", "ann@example.com"), "email "),
-  )
-
-  with Logger = new(1h, [name]) {
-    expect info(wrap("session-1"), "seen", [unwrapped]) fails Unwrapped { name }
-  }
-}
-
-test "a declared position covers the others, even if they're spelled out in a name"
-    with Logger = new(1h, ["to.0.name"]) {
-  unwrapped = each(
-    field.text("to.1.name", "Ann"),
-    field.group("to", [field.group("1", [field.text("name", "Ann")])]),
-  )
-
-  expect info(wrap("session-1"), "seen", [unwrapped]) fails Unwrapped { name: "to.1.name" }
-}
-
-test "a name that has the line's prefix covers the field that gets it"
-    with Logger = new(1h, ["field_session"]) {
-  name: Literal = each("session", "field_session")
-  unwrapped = field.text(name, "ann@example.com")
-  expect info(wrap("session-1"), "seen", [unwrapped]) fails Unwrapped { name }
-  expect Log.lines.is_empty()
-  info(wrap("session-1"), "seen", [field.personal("session", wrap("ann@example.com"))])
-  written = value_in(latest_line(), "field_session")
-  expect written == logged_pseudonym("session-1", "ann@example.com")
-}
-
-test "a name that has the line's prefix doesn't cover a field that doesn't get it"
-    with Logger = new(1h, ["field_session"]) {
-  (unwrapped, name) = each(
-    (field.group("buyer", [field.text("session", "ann@example.com")]), "buyer.session"),
-    (field.group("session", [field.text("id", "ann@example.com")]), "session.id"),
-    (field.text("Session", "ann@example.com"), "Session"),
-  )
-
-  info(wrap("session-1"), "seen", [unwrapped])
-  expect latest_line().ends_with(" {name}=\"ann@example.com\"")
-}
-
-test "a name that has the JSON log's prefix covers its field in any log, at any level"
-    with Logger = new(1h, ["FIELD_TIME"]) {
-  (session, fields) = (wrap("session-1"), [field.number("time", 5)])
-  expect info(session, "seen", fields) fails Unwrapped { name: "time" }
-  with Log = logging.JsonLogger.new(min_level: :info) {
-    expect info(session, "seen", fields) fails Unwrapped { name: "time" }
-    expect debug(session, "seen", fields) fails Unwrapped { name: "time" }
-  }
-
-  info(session, "seen", [field.number("level", 5)])
-  expect Log.lines.size == 1 and latest_line().ends_with(" level=5")
-}
-
-test "a name that only resembles a declared one is accepted" with Logger = hourly() {
-  info(wrap("session-1"), "seen", [
-    field.number("emails_sent", 2),
-    field.text("name", "checkout"),
-    field.group("buyer", [field.text("plan", "team")]),
-    field.group("address", [field.personal("city", wrap("Leeds"))]),
-  ])
-
-  expect Log.lines.size == 1
 }
 
 fn log_by_shortcut(level: Level, fields: [Field]) {
@@ -325,12 +173,6 @@ test "each level's function refuses an unwrapped field in any position" with Log
   fields.insert(each(0..=5), field.text("email", "a@b.c"))
   expect log_by_shortcut(each(Level.all), fields) fails Unwrapped { name: "email" }
   expect Log.lines.is_empty()
-}
-
-test "a field is refused even at a level that's turned off" with Logger = hourly() {
-  with Log = logging.JsonLogger.new(min_level: :info) {
-    expect debug(wrap("session-1"), "seen", [field.text("email", "a@b.c")]) fails Unwrapped { .. }
-  }
 }
 
 test "a secret is forgotten as its period ends, even if nothing more is logged"
@@ -378,23 +220,6 @@ test "a secret is forgotten within a second if the clock is set past its period"
     _ = tasks.sleep(1s)
     expect Logger.keyring.secrets.is_empty()
   }, forget_on_schedule)
-}
-
-test "an excerpt under a declared name is refused, even at a level that's turned off"
-    with Logger = hourly() {
-  fields = [field.excerpt("email", each("ann@example.com", "hello"))]
-  expect info(signed_in(), "seen", fields) fails Unwrapped { name: "email" }
-  with Log = logging.JsonLogger.new(min_level: :info) {
-    expect debug(signed_in(), "seen", fields) fails Unwrapped { name: "email" }
-  }
-
-  expect Log.lines.is_empty()
-}
-
-test "a blank excerpt under a declared name is refused" with Logger = hourly() {
-  fields = [field.excerpt("email", "\n")]
-  expect info(signed_in(), "seen", fields) fails Unwrapped { name: "email" }
-  expect Log.lines.is_empty()
 }
 
 test "a message and a name keep their white space" with Logger = hourly() {

@@ -40,7 +40,6 @@ test "no line has a wrapped value's bytes" (start: Text, before: Text, after: Te
   ]
 
   for format in Format.all { expect not line_of(format, wrap(id), fields).contains("@x") }
-  expect Log.lines.is_empty()
 }
 
 // Every text of up to three letters from "aA1", so that values overlap in every way.

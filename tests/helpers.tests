@@ -28,12 +28,14 @@ pub fn signed_in(others: [Str] = []) -> Personal {
 
 // Logs one line, and takes it back out of the log.
 pub fn line_of(format: Format, session: Personal, fields: [Field]) -> Text {
+  earlier = Log.lines.size
   match format {
     :plain => pseudolog.info(session, "seen", fields)
     :json => with Log = logging.JsonLogger.new() { pseudolog.info(session, "seen", fields) }
   }
 
-  Log.lines.pop() else panic("nothing was logged")
+  expect Log.lines.size == earlier + 1
+  Log.lines.remove(earlier)
 }
 
 // Reads a text or a number from a line in either format. A plain line's escapes aren't decoded.
