@@ -128,6 +128,13 @@ test "a run of white space in a value matches any run, which may be spelled in o
   expect as_excerpt(guarding([address]), "2 Oak LaneLeeds") == "2 Oak LaneLeeds"
 }
 
+test "a plus sign between two spaces matches a run of three or more, and no shorter one" {
+  session = guarding(["A + B Ltd"])
+  given = each("to A+%2B+B+Ltd.", "to A +\n\tB Ltd.")
+  expect as_excerpt(session, given) == "to {pseudonym("A + B Ltd")}."
+  expect as_excerpt(session, "to A+B Ltd.") == "to A+B Ltd."
+}
+
 test "a respaced copy of a guarded value is replaced, or else withheld" {
   given = each("1 Elm\r\n\tRow", "1  ELM  ROW", "1+Elm\n%52ow")
   expect as_excerpt(signed_in(), "no {given} for ann@example.com\n")
@@ -161,6 +168,18 @@ test "white space at a value's end is ignored in the search, but not in its pseu
     == "mailbox {pseudonym(email)} is full"
   expect as_text(guarding([email]), "to ann@example.com") == pseudonym("to ann@example.com")
   expect pseudonym(email) != pseudonym("ann@example.com")
+}
+
+test "white space at the id's ends is ignored in the search, and its copy shows the session" {
+  line = line_of(each(Format.all), wrap(" {id}\n"), [field.excerpt("reply", "sid=6F1C0A9E52D7;")])
+  expect value_in(line, "reply") == "sid={value_in(line, "session")};"
+  expect value_in(line, "session") == pseudonym(" {id}\n", " {id}\n")
+}
+
+test "a number can hold a copy without its value's white space, but not without its plus sign" {
+  session = guarding(["+447700900123", " 31415926\n"])
+  expect reply_of(session, [field.number("reply", 314159265)]) == pseudonym("314159265")
+  expect reply_of(session, [field.number("reply", 447700900123)]) == "447700900123"
 }
 
 test "white space at a value's ends doesn't count toward its size" {

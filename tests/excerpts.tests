@@ -64,6 +64,11 @@ test "a copy that equals no value takes the id, then a guarded value, then a wra
   expect reply_of(session, fields) == "{pseudonym(id)} {pseudonym("London")} {pseudonym("Bristol")}"
 }
 
+test "of two values that are only spaced differently, a copy takes its equal, or else the first" {
+  expect as_excerpt(guarding(["1 Elm\nRow", "1 Elm Row"]), "1 Elm Row; 1\tElm Row")
+    == "{pseudonym("1 Elm Row")}; {pseudonym("1 Elm\nRow")}"
+}
+
 test "copies that overlap inside a longer one go with it" {
   session = signed_in(["Elm Row, Leeds", "Flat 1 Elm Row, Leeds"])
   expect as_excerpt(session, "at flat 1 Elm Row, Leeds")
@@ -103,6 +108,13 @@ test "copies that overlap take the whole excerpt, and ones that touch don't" {
   expect as_excerpt(session, "at 1 Elm Row, Leeds") == pseudonym("at 1 Elm Row, Leeds")
   expect as_excerpt(session, "x abababab") == pseudonym("x abababab")
   expect as_excerpt(session, "ann@example.comann@example.com") == "{email}{email}"
+}
+
+test "two copies overlap if their plus signs need the same byte of white space" {
+  session = guarding(["AB Rh+", "+447700900123"])
+  expect as_excerpt(session, "AB Rh\r\n447700900123")
+    == "{pseudonym("AB Rh+")} {pseudonym("+447700900123")}"
+  expect as_excerpt(session, "AB Rh 447700900123") == pseudonym("AB Rh 447700900123")
 }
 
 test "a respaced copy that's short, or that overlaps another, takes the whole excerpt" {

@@ -2,7 +2,8 @@
 
 import clock { FakeClock }
 import cores
-import pseudolog { InvalidRotation, Logger, info, new, wrap }
+import logging
+import pseudolog { InvalidRotation, Logger, Unwrapped, debug, info, new, wrap }
 import system { FakeLog }
 import pseudolog/field
 import ./helpers { hour_ms, id, line_of, pseudonym, value_in }
@@ -47,6 +48,19 @@ test "a line from a forgotten period is written without pseudonyms" {
   expect value_in(line_of(:plain, wrap(id), []), "session") == "withheld"
   Clock.ms += 1
   expect pseudonym("ann@example.com") == second
+}
+
+test "a call that's refused, or whose level is off, doesn't use up its period" {
+  with Log = logging.JsonLogger.new(min_level: :info) {
+    expect info(wrap(id), "seen", [field.text("email", "ann@example.com")]) fails Unwrapped { .. }
+    debug(wrap(id), "seen")
+  }
+
+  expect Log.lines.is_empty()
+  Clock.ms += hour_ms
+  info(wrap(id), "seen")
+  Clock.ms -= hour_ms
+  expect value_in(line_of(:plain, wrap(id), []), "session").starts_with("p_")
 }
 
 locked port Lines = Collected { add, all }
