@@ -8,12 +8,11 @@ import ./spacing {
   evened, evening_keeps_ends, is_one_line, is_single_spaced, is_white_at, is_word, white_space,
 }
 import ./spelling {
-  Scan, copy_in_part, evening_makes_no_copy, is_copy, is_long_value, is_widest_copy,
-  white_byte_is_no_copy,
+  Scan, copy_in_part, evening_makes_no_copy, is_copy, is_long_value, white_byte_is_no_copy,
 }
 
-// The text from `start` to `end` is a copy of the value at `position` in a list.
-internal data Stretch { start: Int, end: Int, position: Int }
+// The text from `start` to `end` is a copy of the value that has `value_index` in a list of values.
+internal data Stretch { start: Int, end: Int, value_index: Int }
 
 // Returns the copies that aren't inside a longer one, in order. It's none if two overlap, since one
 // would have to be cut, or if one is short, since the letters around it would give it away.
@@ -55,7 +54,7 @@ internal fn remaining_copies(searched: Searched, values: [Personal]) -> List<Str
 
     // A copy that held this one would begin no later, so it would have been found by now.
     prove remains(text, start, found.end, values)
-    if start < covered or values[found.position].is_short() { return none }
+    if start < covered or values[found.value_index].is_short() { return none }
     copies.push(found)
     covered = found.end
   }
@@ -88,31 +87,31 @@ fn longest_copy(
   }
 
   var best: Stretch? = none
-  for position, value in values {
-    invariant every at in 0..position {
+  for index, value in values {
+    invariant every at in 0..index {
       every end in 0..=text.size {
         if is_copy(text, start, end, values[at].contents()) { end <= (best?.end else covered) }
       }
     }
 
     invariant if best is some(found) {
-      found.start == start and found.end > covered and is_chosen(found, text, values[..position])
+      found.start == start and found.end > covered and is_chosen(found, text, values[..index])
     }
 
-    if scans[position].next() > start {
-      proof value_is_not_due(scans[position], text, start, covered, values, position)
+    if scans[index].next() > start {
+      proof value_is_not_due(scans[index], text, start, covered, values, index)
       continue
     }
 
-    end = value.copy_end(searched, start, edit scans[position]) else continue
+    end = value.copy_end(searched, start, edit scans[index]) else continue
     is_better = match best {
       none => end > covered
       some(earlier) if end != earlier.end => end > earlier.end
-      some(earlier) => not values[earlier.position].is_short()
+      some(earlier) => not values[earlier.value_index].is_short()
         and (value.is_short() or value.equals(searched.text.bytes[start..end]))
     }
 
-    if is_better { best = Stretch { start, end, position } }
+    if is_better { best = Stretch { start, end, value_index: index } }
   }
 
   best
@@ -134,7 +133,7 @@ internal fn part_end(text: [u8], copies: [Stretch], at: Int) -> Int {
 // Returns the parts, with a copy's mask between each and the next.
 internal fn join_parts(parts: [Text], copies: [Stretch], masks: [Text]) -> Text {
   proved require parts.size == copies.size + 1
-    and every found in copies { 0 <= found.position < masks.size }
+    and every found in copies { 0 <= found.value_index < masks.size }
 
   claim result.bytes == joined(parts, copies, masks)
   claim if (every mask in masks { is_word(mask.bytes) })
@@ -154,7 +153,7 @@ internal fn join_parts(parts: [Text], copies: [Stretch], masks: [Text]) -> Text 
         and (written.bytes.last() == ' ') == (parts[at].bytes.last() == ' ')
     }
 
-    written.add(masks[found.position])
+    written.add(masks[found.value_index])
     written.add(parts[at + 1])
   }
 
@@ -233,7 +232,9 @@ spec fn part_to(text: [u8], copies: [Stretch], at: Int) -> Int {
 internal spec fn joined(parts: [Text], copies: [Stretch], masks: [Text]) -> [u8] {
   part = (parts.get(copies.size) else "").bytes
   last = copies.last() else return part
-  joined(parts, copies[..copies.size - 1], masks) + (masks.get(last.position) else "").bytes + part
+  joined(parts, copies[..copies.size - 1], masks)
+    + (masks.get(last.value_index) else "").bytes
+    + part
 }
 
 spec fn is_any_copy(text: [u8], start: Int, end: Int, values: [Personal]) -> Bool {
@@ -253,12 +254,12 @@ spec fn remains(text: [u8], start: Int, end: Int, values: [Personal]) -> Bool {
 
 // The stretch is a copy of its value. It equals that, or else it equals none and that's the first.
 spec fn is_taken(found: Stretch, text: [u8], values: [Personal]) -> Bool {
-  0 <= found.position < values.size
-    and is_copy(text, found.start, found.end, values[found.position].contents())
-    and (values[found.position].contents() == text[found.start..found.end]
-      or every position, value in values {
+  0 <= found.value_index < values.size
+    and is_copy(text, found.start, found.end, values[found.value_index].contents())
+    and (values[found.value_index].contents() == text[found.start..found.end]
+      or every index, value in values {
         if is_copy(text, found.start, found.end, value.contents()) {
-          position >= found.position and value.contents() != text[found.start..found.end]
+          index >= found.value_index and value.contents() != text[found.start..found.end]
         }
       })
 }

@@ -41,8 +41,8 @@ internal fn search(session: Personal, entries: [Entry]) -> List<Finding> {
 
   wrapped =
     entries.filter_map(entry => if entry.value is :wrapped(value) { some(value) } else { none })
-  hidden = [session] + session.guarded + wrapped
-  entries.map(entry => finding_for(entry.value, hidden))
+  sought = [session] + session.guarded + wrapped
+  entries.map(entry => finding_for(entry.value, sought))
 }
 
 internal fn write(
@@ -53,7 +53,7 @@ internal fn write(
   entries: [Entry],
   findings: [Finding],
 ) uses Log {
-  spec searched_for = hidden_values(session, entries)
+  spec sought = sought_values(session, entries)
   spec given_stamp = old stamp
 
   proved require are_findings(findings, session, entries)
@@ -85,9 +85,9 @@ internal fn write(
         written = record.fields[3 + at].value
         match entry.value {
           :wrapped(value) => is_mask_of(written, value.contents(), session, given_stamp.secret)
-          :plain(:excerpt(given)) => written is :text(text)
-            and is_excerpt(text, given, searched_for, session, given_stamp.secret)
-          :plain(plain) => if repeats_wrapped(plain.as_read(), session, entries) {
+          :plain(:excerpt(given)) =>
+            written is :text(text) and is_excerpt(text, given, sought, session, given_stamp.secret)
+          :plain(plain) => if has_copy(plain.as_read(), sought) {
             is_mask_of(written, plain.as_read(), session, given_stamp.secret)
           } else {
             is_unchanged(written, plain)
@@ -103,11 +103,11 @@ internal fn write(
       match record.fields[at].value {
         :text(text) | :line(text) => is_pseudonym(text)
           or text == "withheld"
-          or not repeats_wrapped(text.bytes, session, entries)
+          or not has_copy(text.bytes, sought)
           or (at >= 3
             and entries[at - 3].value is :plain(:excerpt(given))
-            and is_scrubbed(text, given, searched_for))
-        :number(number) => not repeats_wrapped(signed_decimal(number), session, entries)
+            and is_scrubbed(text, given, sought))
+        :number(number) => not has_copy(signed_decimal(number), sought)
       }
     }
   }
@@ -115,7 +115,7 @@ internal fn write(
   // What holds no copy is never changed, apart from an excerpt's white space.
   claim before Log.record(record) {
     every at, entry in entries {
-      if entry.value is :plain(plain) and not repeats_wrapped(plain.as_read(), session, entries) {
+      if entry.value is :plain(plain) and not has_copy(plain.as_read(), sought) {
         written = record.fields[3 + at].value
         if plain is :excerpt(given) {
           written is :text(text) and text.bytes == evened(given.bytes, 0, given.size)
@@ -146,13 +146,13 @@ internal fn write(
   )
 
   prove every at, entry in entries {
-    is_written(values[at], entry.value, searched_for, session, given_stamp.secret)
+    is_written(values[at], entry.value, sought, session, given_stamp.secret)
   } by {
     filling_follows_rules(
       values[at],
       entry.value,
       findings[at],
-      searched_for,
+      sought,
       session,
       given_stamp.secret,
     )
@@ -189,32 +189,32 @@ fn written_name(name: LogLine) -> LogLine {
   if own_names.has(name.unquoted()) { "field_{name}" } else { name }
 }
 
-// An ordinary value that repeats a wrapped one is replaced whole. Replacing just the match could
+// An ordinary value that holds a copy is replaced whole. Replacing just the match could
 // let a reader work it out from the text around it, so a caller has to ask for that with an
 // excerpt. Refusing the line would let a customer stay out of the log by choosing a one-letter
 // name.
-fn finding_for(value: Value, hidden: [Personal]) -> Finding {
-  claim is_finding(result, value, hidden)
+fn finding_for(value: Value, sought: [Personal]) -> Finding {
+  claim is_finding(result, value, sought)
 
   match value {
     :wrapped(_) => :whole
-    :plain(:excerpt(text)) => :cut(cut_at_copies(text, hidden) else return :whole)
+    :plain(:excerpt(text)) => :cut(cut_at_copies(text, sought) else return :whole)
     :plain(plain) => {
       text = plain.to_text()
       searched = Searched.new(text)
-      if hidden.any(wrapped => wrapped.occurs_in(searched)) { :whole } else { :kept }
+      if sought.any(each => each.occurs_in(searched)) { :whole } else { :kept }
     }
   }
 }
 
 // Returns none if the excerpt has to be replaced whole.
-fn cut_at_copies(text: Str, hidden: [Personal]) -> Cut? {
-  claim (result is none) == goes_whole(text.bytes, hidden)
-  claim if result is some(cut) { is_cut(cut, text, hidden) }
+fn cut_at_copies(text: Str, sought: [Personal]) -> Cut? {
+  claim (result is none) == goes_whole(text.bytes, sought)
+  claim if result is some(cut) { is_cut(cut, text, sought) }
 
   searched = Searched.new(text)
-  values = hidden.filter(value => value.occurs_in(searched))
-  prove identical(values, found_in(text.bytes, hidden))
+  values = sought.filter(value => value.occurs_in(searched))
+  prove identical(values, found_in(text.bytes, sought))
   copies = try remaining_copies(searched, values)
   proof parts_are_inside(copies, text.bytes, values)
   parts = List.filled_by(
@@ -249,6 +249,8 @@ fn Plain.to_text(self) -> Text {
   }
 }
 
+// A mask is whatever is written in a value's place. It's the value's pseudonym, or the word
+// `withheld` if the line has no secret to make one with.
 fn mask(value: Personal, session: Personal, secret: Secret?) -> Text {
   claim is_mask(result, value.contents(), session, secret)
 
@@ -264,8 +266,10 @@ fn log_field(name: LogLine, value: Plain) -> LogField {
   }
 }
 
-// A copy of several values takes the first of these, unless it equals another.
-spec fn hidden_values(session: Personal, entries: [Entry]) -> [Personal] {
+// A line's sought values are those that it's searched for: its session's id, the values that its
+// session guards and its wrapped fields. A copy of several takes the first, unless it equals
+// another.
+spec fn sought_values(session: Personal, entries: [Entry]) -> [Personal] {
   [session]
     + session.guarded
     + entries.filter_map(entry => if entry.value is :wrapped(value) { some(value) } else { none })
@@ -273,19 +277,19 @@ spec fn hidden_values(session: Personal, entries: [Entry]) -> [Personal] {
 
 internal spec fn are_findings(findings: [Finding], session: Personal, entries: [Entry]) -> Bool {
   findings.size == entries.size and every at, entry in entries {
-    is_finding(findings[at], entry.value, hidden_values(session, entries))
+    is_finding(findings[at], entry.value, sought_values(session, entries))
   }
 }
 
-spec fn is_finding(finding: Finding, value: Value, hidden: [Personal]) -> Bool {
+spec fn is_finding(finding: Finding, value: Value, sought: [Personal]) -> Bool {
   match value {
     :wrapped(_) => finding is :whole
-    :plain(:excerpt(given)) => if goes_whole(given.bytes, hidden) {
+    :plain(:excerpt(given)) => if goes_whole(given.bytes, sought) {
       finding is :whole
     } else {
-      finding is :cut(cut) and is_cut(cut, given, hidden)
+      finding is :cut(cut) and is_cut(cut, given, sought)
     }
-    :plain(plain) => if any each in hidden { each.is_found_in(plain.as_read()) } {
+    :plain(plain) => if has_copy(plain.as_read(), sought) {
       finding is :whole
     } else {
       finding is :kept
@@ -293,8 +297,8 @@ spec fn is_finding(finding: Finding, value: Value, hidden: [Personal]) -> Bool {
   }
 }
 
-spec fn is_cut(cut: Cut, given: Str, hidden: [Personal]) -> Bool {
-  identical(cut.values, found_in(given.bytes, hidden))
+spec fn is_cut(cut: Cut, given: Str, sought: [Personal]) -> Bool {
+  identical(cut.values, found_in(given.bytes, sought))
     and are_remaining(cut.copies, given.bytes, cut.values)
     and cut.can_be_joined()
     and every at, part in cut.parts { part.bytes == even_part(given.bytes, cut.copies, at) }
@@ -316,28 +320,28 @@ spec fn is_mask(text: Str, value: [u8], session: Personal, secret: Secret?) -> B
 spec fn is_excerpt(
   written: Str,
   given: Str,
-  hidden: [Personal],
+  sought: [Personal],
   session: Personal,
   secret: Secret?,
 ) -> Bool {
-  (goes_whole(given.bytes, hidden) and is_mask(written, given.bytes, session, secret))
-    or is_in_place(written, given, hidden, session, secret)
+  (goes_whole(given.bytes, sought) and is_mask(written, given.bytes, session, secret))
+    or is_in_place(written, given, sought, session, secret)
 }
 
-spec fn goes_whole(given: [u8], hidden: [Personal]) -> Bool {
-  must_go_whole(given, found_in(given, hidden))
+spec fn goes_whole(given: [u8], sought: [Personal]) -> Bool {
+  must_go_whole(given, found_in(given, sought))
 }
 
 // Each copy has its mask, and the parts around those are evened out.
 spec fn is_in_place(
   written: Str,
   given: Str,
-  hidden: [Personal],
+  sought: [Personal],
   session: Personal,
   secret: Secret?,
 ) -> Bool {
-  found = found_in(given.bytes, hidden)
-  not goes_whole(given.bytes, hidden)
+  found = found_in(given.bytes, sought)
+  not goes_whole(given.bytes, sought)
     and any copies: List<Stretch>, parts: List<Text>, masks: List<Text> {
       are_remaining(copies, given.bytes, found)
         and are_masks(masks, found, session, secret)
@@ -352,37 +356,31 @@ spec fn are_masks(masks: [Text], values: [Personal], session: Personal, secret: 
     and every at, value in values { is_mask(masks[at], value.contents(), session, secret) }
 }
 
-spec fn found_in(text: [u8], hidden: [Personal]) -> [Personal] {
-  hidden.filter(value => value.is_found_in(text))
+spec fn found_in(text: [u8], sought: [Personal]) -> [Personal] {
+  sought.filter(value => value.is_found_in(text))
 }
 
 // `written` is made of masks and evened parts of the given text, and what's between two masks holds
 // no copy.
-spec fn is_scrubbed(written: Str, given: Str, hidden: [Personal]) -> Bool {
+spec fn is_scrubbed(written: Str, given: Str, sought: [Personal]) -> Bool {
   any copies: List<Stretch>, parts: List<Text>, masks: List<Text> {
     are_apart(copies, given.size)
       and masks.all(text => is_pseudonym(text) or text == "withheld")
-      and every found in copies { 0 <= found.position < masks.size }
+      and every found in copies { 0 <= found.value_index < masks.size }
       and parts.size == copies.size + 1
       and written.bytes == joined(parts, copies, masks)
       and every at, part in parts {
-        part.bytes == even_part(given.bytes, copies, at) and is_clean(part, hidden)
+        part.bytes == even_part(given.bytes, copies, at) and not has_copy(part.bytes, sought)
       }
   }
 }
 
-spec fn is_clean(text: Str, hidden: [Personal]) -> Bool {
-  every value in hidden { not value.is_found_in(text.bytes) }
+spec fn has_copy(text: [u8], sought: [Personal]) -> Bool {
+  any value in sought { value.is_found_in(text) }
 }
 
-spec fn is_evened_if_clean(written: Str, given: Str, hidden: [Personal]) -> Bool {
-  if is_clean(given, hidden) { written.bytes == evened(given.bytes, 0, given.size) }
-}
-
-spec fn repeats_wrapped(text: [u8], session: Personal, entries: [Entry]) -> Bool {
-  session.is_found_in(text)
-    or any value in session.guarded { value.is_found_in(text) }
-    or any entry in entries { entry.value is :wrapped(value) and value.is_found_in(text) }
+spec fn is_evened_if_clean(written: Str, given: Str, sought: [Personal]) -> Bool {
+  if not has_copy(given.bytes, sought) { written.bytes == evened(given.bytes, 0, given.size) }
 }
 
 // What a reader of the log would see, if the value were written as it is.

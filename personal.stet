@@ -72,12 +72,12 @@ internal fn Personal.equals(self, bytes: [u8]) -> Bool { @bytes() == bytes }
 
 internal spec fn Personal.is_found_in(self, text: [u8]) -> Bool { holds_copy(text, @contents()) }
 
-// Returns "p_" and 16 letters, which spell the whole of a 64-bit keyed hash.
+// Returns "p_" and 16 letters, which hold the whole of a 64-bit keyed hash.
 internal fn Personal.pseudonym(self, session: Personal, secret: Secret) -> Text {
   claim is_pseudonym(result)
   claim is_pseudonym_of(result.bytes, @contents(), session.contents(), secret)
 
-  spell(secret.hash(hash_input(session.bytes(), @bytes())))
+  in_letters(secret.hash(hash_input(session.bytes(), @bytes())))
 }
 
 // The session's size comes first, or "ab" in session "1" would hash as "b" does in session "1a".
@@ -91,11 +91,11 @@ fn hash_input(session: [u8], value: [u8]) -> List<u8> {
   input
 }
 
-// There are no digits or vowels, so a pseudonym can't spell an account number or a name by chance.
+// There are no digits or vowels, so a pseudonym can't hold an account number or a name by chance.
 const letters = "bcdfghjkmnpqrstv"
 
-fn spell(hash: u64) -> Text {
-  claim is_pseudonym(result) and spells(result, hash)
+fn in_letters(hash: u64) -> Text {
+  claim is_pseudonym(result) and has_letters_of(result, hash)
 
   var text = "p_"
   for digit in 0..16 { text.push(letters[Int((hash >> (4 * digit)) & 15)]) }
@@ -113,7 +113,7 @@ internal spec fn is_pseudonym(text: Str) -> Bool {
 spec fn is_consonant(byte: u8) -> Bool { byte is 'b'..='z' and byte is not 'e' | 'i' | 'o' | 'u' }
 
 internal spec fn is_pseudonym_of(text: [u8], value: [u8], session: [u8], secret: Secret) -> Bool {
-  spells(text, secret.siphash_2_4(framed(session, value)))
+  has_letters_of(text, secret.siphash_2_4(framed(session, value)))
 }
 
 // What's hashed: the session's size in eight bytes, and then all of the session and the value.
@@ -122,7 +122,7 @@ spec fn framed(session: [u8], value: [u8]) -> [u8] {
 }
 
 // Each letter stands for four bits of the hash, starting with the lowest.
-spec fn spells(text: [u8], hash: u64) -> Bool {
+spec fn has_letters_of(text: [u8], hash: u64) -> Bool {
   text.size == 18
     and every digit in 0..16 { text[2 + digit] == letters[Int((hash >> (4 * digit)) & 15)] }
 }
@@ -134,9 +134,9 @@ pub proof fn framing_loses_nothing(session: Str, value: Str, other_session: Str,
   claim session == other_session and value == other_value
 }
 
-// No two hashes are spelled alike. So two customers only share a pseudonym if SipHash collides.
-pub proof fn spelling_loses_nothing(text: Str, hash: u64, other: u64) {
-  require spells(text.bytes, hash) and spells(text.bytes, other)
+// No two hashes have the same letters. So two customers only share a pseudonym if SipHash collides.
+pub proof fn letters_lose_nothing(text: Str, hash: u64, other: u64) {
+  require has_letters_of(text.bytes, hash) and has_letters_of(text.bytes, other)
 
   claim hash == other
 

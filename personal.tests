@@ -17,7 +17,7 @@ fn pseudonym_of(session: Str, value: Str, secret: Secret) -> Text {
   Personal.wrap(value).pseudonym(Personal.wrap(session), secret)
 }
 
-test spell {
+test in_letters {
   0                     => "p_bbbbbbbbbbbbbbbb"
   0xfedc_ba98_7654_3210 => "p_bcdfghjkmnpqrstv"
 }

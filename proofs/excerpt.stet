@@ -8,9 +8,9 @@ spec fn are_scans(scans: [Scan], text: [u8], start: Int, values: [Personal]) -> 
 }
 
 spec fn is_chosen(found: Stretch, text: [u8], values: [Personal]) -> Bool {
-  0 <= found.position < values.size
-    and is_copy(text, found.start, found.end, values[found.position].contents())
-    and if is_long_value(values[found.position].contents()) {
+  0 <= found.value_index < values.size
+    and is_copy(text, found.start, found.end, values[found.value_index].contents())
+    and if is_long_value(values[found.value_index].contents()) {
       is_taken(found, text, values) and not is_short_copy(text, found.start, found.end, values)
     }
 }
@@ -30,13 +30,13 @@ proof fn value_is_not_due(
   start: Int,
   covered: Int,
   values: [Personal],
-  position: Int,
+  index: Int,
 ) {
-  require 0 <= position < values.size and end_by(covered, text, start, values)
-  require scan.is_for(text, values[position].contents(), start) and scan.next() > start
+  require 0 <= index < values.size and end_by(covered, text, start, values)
+  require scan.is_for(text, values[index].contents(), start) and scan.next() > start
 
   claim every end in 0..=text.size {
-    if is_copy(text, start, end, values[position].contents()) { end <= covered }
+    if is_copy(text, start, end, values[index].contents()) { end <= covered }
   }
 }
 
@@ -109,11 +109,15 @@ internal proof fn parts_are_inside(copies: [Stretch], text: [u8], values: [Perso
       and (at == copies.size or part_to(text, copies, at) < text.size)
   } by {
     if at > 0 {
-      white_byte_is_no_copy(text, copies[at - 1].start, values[copies[at - 1].position].contents())
+      white_byte_is_no_copy(
+        text,
+        copies[at - 1].start,
+        values[copies[at - 1].value_index].contents(),
+      )
     }
 
     if at < copies.size {
-      white_byte_is_no_copy(text, copies[at].start, values[copies[at].position].contents())
+      white_byte_is_no_copy(text, copies[at].start, values[copies[at].value_index].contents())
     }
   }
 }

@@ -18,7 +18,7 @@ spec fn begins_copy(text: [u8], start: Int, value: [u8]) -> Bool {
 }
 
 // It's a copy, and no other with the same end begins earlier.
-internal spec fn is_widest_copy(text: [u8], start: Int, end: Int, value: [u8]) -> Bool {
+spec fn is_widest_copy(text: [u8], start: Int, end: Int, value: [u8]) -> Bool {
   is_copy(text, start, end, value)
     and every earlier in 0..start { not is_copy(text, earlier, end, value) }
 }
