@@ -1,22 +1,62 @@
-// Replaces the copies in an excerpt, and leaves the words around them.
+// Decides what's written for an excerpt. That's done in two steps, since a search can be slow and
+// mustn't hold a secret:
+//
+// 1. `cut_at_copies` finds the copies that aren't inside a longer one, and evens out the white
+//    space in the parts around them. Or it finds that the excerpt has to be replaced whole.
+// 2. `Cut.with_masks` joins those parts, with a mask in place of each copy.
+//
+// `is_excerpt` is the rule that the two steps follow.
 
 part proofs/excerpt
 
-import ./personal { Personal }
+import ./keyring { Secret }
+import ./mask { are_masks, is_any_mask, is_mask, mask_for }
+import ./personal { Personal, has_copy }
 import ./searched { Searched }
 import ./spacing {
-  evened, evening_keeps_ends, is_one_line, is_single_spaced, is_white_at, is_word, white_space,
+  even_out, evened, evening_keeps_ends, is_one_line, is_single_spaced, is_white_at, is_word,
+  white_space,
 }
 import ./spelling {
   Scan, copy_in_part, evening_makes_no_copy, is_copy, is_long_value, white_byte_is_no_copy,
 }
 
+// Each copy is of one of the `values`, and has a part before it and a part after it.
+internal type Cut { values: List<Personal>, copies: List<Stretch>, parts: List<Text> }
+
 // The text from `start` to `end` is a copy of the value that has `value_index` in a list of values.
 internal data Stretch { start: Int, end: Int, value_index: Int }
 
+// Returns none if the excerpt has to be replaced whole.
+internal fn cut_at_copies(text: Str, sought: [Personal]) -> Cut? {
+  claim (result is none) == must_go_whole(text.bytes, sought)
+  claim if result is some(cut) { is_cut(cut, text, sought) }
+
+  searched = Searched.new(text)
+  values = sought.filter(value => value.occurs_in(searched))
+  prove identical(values, found_in(text.bytes, sought))
+  proof only_found_values_count(text.bytes, sought)
+  copies = try remaining_copies(searched, values)
+  proof parts_are_inside(copies, text.bytes, values)
+  parts = List.filled_by(
+    copies.size + 1,
+    at => even_out(text, part_start(text, copies, at), part_end(text, copies, at)),
+  )
+
+  Cut { values, copies, parts }
+}
+
+internal fn Cut.with_masks(self, session: Personal, secret: Secret?) -> Text {
+  proved require @can_be_joined()
+
+  claim @is_joined_as(result, session, secret)
+
+  join_parts(@parts, @copies, @values.map(value => mask_for(value, session, secret)))
+}
+
 // Returns the copies that aren't inside a longer one, in order. It's none if two overlap, since one
 // would have to be cut, or if one is short, since the letters around it would give it away.
-internal fn remaining_copies(searched: Searched, values: [Personal]) -> List<Stretch>? {
+fn remaining_copies(searched: Searched, values: [Personal]) -> List<Stretch>? {
   spec text = searched.text.bytes
 
   claim (result is none) == must_go_whole(text, values)
@@ -120,18 +160,18 @@ fn longest_copy(
 // The copies cut a text into parts, and part `at` comes before copy `at`. A copy begins or ends
 // with white space where that spells a plus sign. The part beside it takes one byte of that, which
 // is enough to keep the words apart.
-internal fn part_start(text: [u8], copies: [Stretch], at: Int) -> Int {
+fn part_start(text: [u8], copies: [Stretch], at: Int) -> Int {
   before = copies.get(at - 1) else return 0
   if white_space.has(text[before.end - 1]) { before.end - 1 } else { before.end }
 }
 
-internal fn part_end(text: [u8], copies: [Stretch], at: Int) -> Int {
+fn part_end(text: [u8], copies: [Stretch], at: Int) -> Int {
   after = copies.get(at) else return text.size
   if white_space.has(text[after.start]) { after.start + 1 } else { after.start }
 }
 
 // Returns the parts, with a copy's mask between each and the next.
-internal fn join_parts(parts: [Text], copies: [Stretch], masks: [Text]) -> Text {
+fn join_parts(parts: [Text], copies: [Stretch], masks: [Text]) -> Text {
   proved require parts.size == copies.size + 1
     and every found in copies { 0 <= found.value_index < masks.size }
 
@@ -158,6 +198,71 @@ internal fn join_parts(parts: [Text], copies: [Stretch], masks: [Text]) -> Text 
   }
 
   written
+}
+
+// An excerpt has a mask in place of each copy, unless the rules have it replaced whole.
+internal spec fn is_excerpt(
+  written: Str,
+  given: Str,
+  sought: [Personal],
+  session: Personal,
+  secret: Secret?,
+) -> Bool {
+  if must_go_whole(given.bytes, sought) {
+    is_mask(written, given.bytes, session, secret)
+  } else {
+    is_in_place(written, given, sought, session, secret)
+  }
+}
+
+// Each copy has its mask, and the parts around those are evened out.
+spec fn is_in_place(
+  written: Str,
+  given: Str,
+  sought: [Personal],
+  session: Personal,
+  secret: Secret?,
+) -> Bool {
+  found = found_in(given.bytes, sought)
+  any copies: List<Stretch>, parts: List<Text>, masks: List<Text> {
+    are_remaining(copies, given.bytes, found)
+      and are_masks(masks, found, session, secret)
+      and parts.size == copies.size + 1
+      and written.bytes == joined(parts, copies, masks)
+      and every at, part in parts { part.bytes == even_part(given.bytes, copies, at) }
+  }
+}
+
+// `written` is made of masks and evened parts of the given text, and what's between two masks holds
+// no copy.
+internal spec fn is_scrubbed(written: Str, given: Str, sought: [Personal]) -> Bool {
+  any copies: List<Stretch>, parts: List<Text>, masks: List<Text> {
+    are_apart(copies, given.size)
+      and masks.all(text => is_any_mask(text))
+      and every found in copies { 0 <= found.value_index < masks.size }
+      and parts.size == copies.size + 1
+      and written.bytes == joined(parts, copies, masks)
+      and every at, part in parts {
+        part.bytes == even_part(given.bytes, copies, at) and not has_copy(part.bytes, sought)
+      }
+  }
+}
+
+internal spec fn is_cut(cut: Cut, given: Str, sought: [Personal]) -> Bool {
+  identical(cut.values, found_in(given.bytes, sought))
+    and are_remaining(cut.copies, given.bytes, cut.values)
+    and cut.can_be_joined()
+    and every at, part in cut.parts { part.bytes == even_part(given.bytes, cut.copies, at) }
+}
+
+internal spec fn Cut.is_joined_as(self, written: Str, session: Personal, secret: Secret?) -> Bool {
+  is_one_line(written.bytes) and any masks: List<Text> {
+    are_masks(masks, @values, session, secret) and written.bytes == joined(@parts, @copies, masks)
+  }
+}
+
+spec fn found_in(text: [u8], sought: [Personal]) -> [Personal] {
+  sought.filter(value => value.is_found_in(text))
 }
 
 // A copy that isn't inside a longer one is of a value under six bytes, or overlaps another such.
@@ -194,7 +299,7 @@ spec fn are_replaceable(copies: [Stretch], text: [u8], values: [Personal]) -> Bo
   }
 }
 
-internal spec fn are_apart(copies: [Stretch], size: Int) -> Bool {
+spec fn are_apart(copies: [Stretch], size: Int) -> Bool {
   every at, found in copies {
     0 <= found.start < found.end <= size
       and every earlier in 0..at { copies[earlier].end <= found.start }
@@ -229,7 +334,7 @@ spec fn part_to(text: [u8], copies: [Stretch], at: Int) -> Int {
 }
 
 // The first part, and then for each copy its mask and the next part.
-internal spec fn joined(parts: [Text], copies: [Stretch], masks: [Text]) -> [u8] {
+spec fn joined(parts: [Text], copies: [Stretch], masks: [Text]) -> [u8] {
   part = (parts.get(copies.size) else "").bytes
   last = copies.last() else return part
   joined(parts, copies[..copies.size - 1], masks)

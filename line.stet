@@ -4,14 +4,14 @@ part proofs/line
 
 import system { LogField, LogLevel, LogRecord, LogValue }
 import ./excerpt {
-  Stretch, are_apart, are_remaining, even_part, join_parts, joined, must_go_whole, part_end,
-  part_has_no_copy, part_start, parts_are_inside, remaining_copies,
+  Cut, cut_at_copies, is_cut, is_excerpt, is_scrubbed, joining_follows_rules, must_go_whole,
 }
 import ./keyring { Secret }
+import ./mask { is_any_mask, is_mask, mask_for }
 import ./name_path { NamePath }
-import ./personal { Personal, is_pseudonym, is_pseudonym_of }
+import ./personal { Personal, has_copy }
 import ./searched { Searched }
-import ./spacing { even_out, evened, is_one_line, is_single_spaced }
+import ./spacing { evened, is_one_line }
 
 internal type Plain = text(Text) | number(Int) | excerpt(Text)
 internal type Value = wrapped(Personal) | plain(Plain)
@@ -31,9 +31,6 @@ internal const prefixed_names: List<Text> = own_names + ["time", "level", "msg"]
 
 // What the search decided for one value. An excerpt that isn't replaced whole is cut at its copies.
 internal type Finding = kept | whole | cut(Cut)
-
-// Each copy is of one of the `values`, and has a part before it and a part after it.
-internal data Cut { values: List<Personal>, copies: List<Stretch>, parts: List<Text> }
 
 // This can take seconds, so it comes before the line is given a secret that it would keep alive.
 internal fn search(session: Personal, entries: [Entry]) -> List<Finding> {
@@ -101,8 +98,7 @@ internal fn write(
   claim before Log.record(record) {
     every at in 2..record.fields.size {
       match record.fields[at].value {
-        :text(text) | :line(text) => is_pseudonym(text)
-          or text == "withheld"
+        :text(text) | :line(text) => is_any_mask(text)
           or not has_copy(text.bytes, sought)
           or (at >= 3
             and entries[at - 3].value is :plain(:excerpt(given))
@@ -138,7 +134,7 @@ internal fn write(
   (time, period) = ("{stamp.time}", stamp.period)
 
   // A session can outlast a period, so its real id would link its pseudonyms across periods.
-  masked_session = mask(session, session, stamp.secret)
+  masked_session = mask_for(session, session, stamp.secret)
   names = entries.map(entry => written_name(entry.name))
   values = List.filled_by(
     entries.size,
@@ -207,37 +203,17 @@ fn finding_for(value: Value, sought: [Personal]) -> Finding {
   }
 }
 
-// Returns none if the excerpt has to be replaced whole.
-fn cut_at_copies(text: Str, sought: [Personal]) -> Cut? {
-  claim (result is none) == goes_whole(text.bytes, sought)
-  claim if result is some(cut) { is_cut(cut, text, sought) }
-
-  searched = Searched.new(text)
-  values = sought.filter(value => value.occurs_in(searched))
-  prove identical(values, found_in(text.bytes, sought))
-  copies = try remaining_copies(searched, values)
-  proof parts_are_inside(copies, text.bytes, values)
-  parts = List.filled_by(
-    copies.size + 1,
-    at => even_out(text, part_start(text, copies, at), part_end(text, copies, at)),
-  )
-
-  Cut { values, copies, parts }
-}
-
 fn written_value(value: Value, finding: Finding, session: Personal, secret: Secret?) -> Plain {
   proved require if finding is :cut(cut) { cut.can_be_joined() }
 
   claim is_filled(result, value, finding, session, secret)
 
   match value {
-    :wrapped(wrapped) => :text(mask(wrapped, session, secret))
+    :wrapped(wrapped) => :text(mask_for(wrapped, session, secret))
     :plain(plain) => match finding {
       :kept => plain
-      :whole => :text(mask(Personal.wrap(plain.to_text()), session, secret))
-      :cut(cut) => :text(
-        join_parts(cut.parts, cut.copies, cut.values.map(each => mask(each, session, secret)))
-      )
+      :whole => :text(mask_for(Personal.wrap(plain.to_text()), session, secret))
+      :cut(cut) => :text(cut.with_masks(session, secret))
     }
   }
 }
@@ -247,14 +223,6 @@ fn Plain.to_text(self) -> Text {
     :text(text) | :excerpt(text) => text
     :number(number) => "{number}"
   }
-}
-
-// A mask is whatever is written in a value's place. It's the value's pseudonym, or the word
-// `withheld` if the line has no secret to make one with.
-fn mask(value: Personal, session: Personal, secret: Secret?) -> Text {
-  claim is_mask(result, value.contents(), session, secret)
-
-  if secret is some(current) { value.pseudonym(session, current) } else { "withheld" }
 }
 
 fn log_field(name: LogLine, value: Plain) -> LogField {
@@ -284,7 +252,7 @@ internal spec fn are_findings(findings: [Finding], session: Personal, entries: [
 spec fn is_finding(finding: Finding, value: Value, sought: [Personal]) -> Bool {
   match value {
     :wrapped(_) => finding is :whole
-    :plain(:excerpt(given)) => if goes_whole(given.bytes, sought) {
+    :plain(:excerpt(given)) => if must_go_whole(given.bytes, sought) {
       finding is :whole
     } else {
       finding is :cut(cut) and is_cut(cut, given, sought)
@@ -297,90 +265,8 @@ spec fn is_finding(finding: Finding, value: Value, sought: [Personal]) -> Bool {
   }
 }
 
-spec fn is_cut(cut: Cut, given: Str, sought: [Personal]) -> Bool {
-  identical(cut.values, found_in(given.bytes, sought))
-    and are_remaining(cut.copies, given.bytes, cut.values)
-    and cut.can_be_joined()
-    and every at, part in cut.parts { part.bytes == even_part(given.bytes, cut.copies, at) }
-}
-
 spec fn is_mask_of(written: LogValue, value: [u8], session: Personal, secret: Secret?) -> Bool {
   written is :text(text) and is_mask(text, value, session, secret)
-}
-
-spec fn is_mask(text: Str, value: [u8], session: Personal, secret: Secret?) -> Bool {
-  match secret {
-    some(current) =>
-      is_pseudonym(text) and is_pseudonym_of(text.bytes, value, session.contents(), current)
-    none => text == "withheld"
-  }
-}
-
-// An excerpt has a mask in place of each copy, unless the rules have it replaced whole.
-spec fn is_excerpt(
-  written: Str,
-  given: Str,
-  sought: [Personal],
-  session: Personal,
-  secret: Secret?,
-) -> Bool {
-  (goes_whole(given.bytes, sought) and is_mask(written, given.bytes, session, secret))
-    or is_in_place(written, given, sought, session, secret)
-}
-
-spec fn goes_whole(given: [u8], sought: [Personal]) -> Bool {
-  must_go_whole(given, found_in(given, sought))
-}
-
-// Each copy has its mask, and the parts around those are evened out.
-spec fn is_in_place(
-  written: Str,
-  given: Str,
-  sought: [Personal],
-  session: Personal,
-  secret: Secret?,
-) -> Bool {
-  found = found_in(given.bytes, sought)
-  not goes_whole(given.bytes, sought)
-    and any copies: List<Stretch>, parts: List<Text>, masks: List<Text> {
-      are_remaining(copies, given.bytes, found)
-        and are_masks(masks, found, session, secret)
-        and parts.size == copies.size + 1
-        and written.bytes == joined(parts, copies, masks)
-        and every at, part in parts { part.bytes == even_part(given.bytes, copies, at) }
-    }
-}
-
-spec fn are_masks(masks: [Text], values: [Personal], session: Personal, secret: Secret?) -> Bool {
-  masks.size == values.size
-    and every at, value in values { is_mask(masks[at], value.contents(), session, secret) }
-}
-
-spec fn found_in(text: [u8], sought: [Personal]) -> [Personal] {
-  sought.filter(value => value.is_found_in(text))
-}
-
-// `written` is made of masks and evened parts of the given text, and what's between two masks holds
-// no copy.
-spec fn is_scrubbed(written: Str, given: Str, sought: [Personal]) -> Bool {
-  any copies: List<Stretch>, parts: List<Text>, masks: List<Text> {
-    are_apart(copies, given.size)
-      and masks.all(text => is_pseudonym(text) or text == "withheld")
-      and every found in copies { 0 <= found.value_index < masks.size }
-      and parts.size == copies.size + 1
-      and written.bytes == joined(parts, copies, masks)
-      and every at, part in parts {
-        part.bytes == even_part(given.bytes, copies, at) and not has_copy(part.bytes, sought)
-      }
-  }
-}
-
-spec fn has_copy(text: [u8], sought: [Personal]) -> Bool {
-  any value in sought { value.is_found_in(text) }
-}
-
-spec fn is_evened_if_clean(written: Str, given: Str, sought: [Personal]) -> Bool {
-  if not has_copy(given.bytes, sought) { written.bytes == evened(given.bytes, 0, given.size) }
 }
 
 // What a reader of the log would see, if the value were written as it is.

@@ -72,6 +72,10 @@ internal fn Personal.equals(self, bytes: [u8]) -> Bool { @bytes() == bytes }
 
 internal spec fn Personal.is_found_in(self, text: [u8]) -> Bool { holds_copy(text, @contents()) }
 
+internal spec fn has_copy(text: [u8], sought: [Personal]) -> Bool {
+  any value in sought { value.is_found_in(text) }
+}
+
 // Returns "p_" and 16 letters, which hold the whole of a 64-bit keyed hash.
 internal fn Personal.pseudonym(self, session: Personal, secret: Secret) -> Text {
   claim is_pseudonym(result)

@@ -2,6 +2,14 @@
 
 part of excerpt
 
+internal spec fn Cut.can_be_joined(self) -> Bool {
+  @parts.size == @copies.size + 1
+    and (every found in @copies { 0 <= found.value_index < @values.size })
+    and (every part in @parts { is_single_spaced(part.bytes) })
+    and @parts[0].bytes.first() != ' '
+    and @parts[@copies.size].bytes.last() != ' '
+}
+
 spec fn are_scans(scans: [Scan], text: [u8], start: Int, values: [Personal]) -> Bool {
   scans.size == values.size
     and every at, scan in scans { scan.is_for(text, values[at].contents(), start) }
@@ -47,6 +55,17 @@ proof fn nothing_is_due(scans: [Scan], text: [u8], start: Int, covered: Int, val
   claim end_by(covered, text, start + 1, values)
 }
 
+proof fn only_found_values_count(text: [u8], sought: [Personal]) {
+  spec found = found_in(text, sought)
+
+  claim must_go_whole(text, found) == must_go_whole(text, sought)
+
+  prove every start: Int, end: Int {
+    is_any_copy(text, start, end, found) == is_any_copy(text, start, end, sought)
+      and is_short_copy(text, start, end, found) == is_short_copy(text, start, end, sought)
+  }
+}
+
 proof fn nothing_goes_whole(copies: [Stretch], text: [u8], values: [Personal]) {
   require are_remaining(copies, text, values)
 
@@ -87,7 +106,7 @@ proof fn part_is_clean(
 }
 
 // No part holds a copy, even once it's been evened out.
-internal proof fn part_has_no_copy(copies: [Stretch], text: [u8], values: [Personal], at: Int) {
+proof fn part_has_no_copy(copies: [Stretch], text: [u8], values: [Personal], at: Int) {
   spec found = values.filter(value => value.is_found_in(text))
   spec (from, to) = (part_from(text, copies, at), part_to(text, copies, at))
 
@@ -119,5 +138,26 @@ internal proof fn parts_are_inside(copies: [Stretch], text: [u8], values: [Perso
     if at < copies.size {
       white_byte_is_no_copy(text, copies[at].start, values[copies[at].value_index].contents())
     }
+  }
+}
+
+// Cutting an excerpt and then joining it does what the rules say.
+internal proof fn joining_follows_rules(
+  written: Str,
+  given: Str,
+  cut: Cut,
+  sought: [Personal],
+  session: Personal,
+  secret: Secret?,
+) {
+  require not must_go_whole(given.bytes, sought) and is_cut(cut, given, sought)
+  require cut.is_joined_as(written, session, secret)
+
+  claim is_excerpt(written, given, sought, session, secret) and is_scrubbed(written, given, sought)
+  claim if not has_copy(given.bytes, sought) { written.bytes == evened(given.bytes, 0, given.size) }
+
+  prove if not has_copy(given.bytes, sought) { found_in(given.bytes, sought).is_empty() }
+  prove every at, part in cut.parts { not has_copy(part.bytes, sought) } by {
+    part_has_no_copy(cut.copies, given.bytes, sought, at)
   }
 }
