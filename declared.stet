@@ -1,6 +1,7 @@
 // Finds the fields that are declared personal but arrive unwrapped.
 
-import ./line { Entry, prefixed_names }
+import ./entry { Entry }
+import ./line { prefixed_names }
 import ./name_path { NamePath }
 
 // These mark a list, a pattern, a quotation or an escape. Taken literally, a name that has one

@@ -3,7 +3,8 @@
 
 pub module
 
-import ./line { Entry, Value, as_line }
+import ./entry { Entry, Value }
+import ./line { as_line }
 import ./name_path { NamePath }
 import ./pseudolog { Personal }
 

@@ -7,6 +7,7 @@ import system
 import tasks
 import ./declared { Declared, find_invalid, is_single_name }
 import ./field
+import ./finding
 import ./keyring { Keyring, Rotation, period_of }
 import ./line { Stamp }
 import ./personal
@@ -187,7 +188,7 @@ pub fn log(level: Level, session: Personal, message: Literal, fields: [Field] = 
   }
 
   if not Log.is_enabled(level) { return }
-  findings = line.search(session, entries)
+  findings = finding.search(session, entries)
   line.write(level, message, Logger.stamp(), session, entries, findings)
 }
 

@@ -1,6 +1,6 @@
 // Why a value that's searched first and masked later is written as the rules say.
 
-part of line
+part of finding
 
 spec fn is_filled(
   written: Plain,
@@ -16,29 +16,6 @@ spec fn is_filled(
       :kept => written == plain
       :whole => written is :text(text) and is_mask(text, plain.as_read(), session, secret)
       :cut(cut) => written is :text(text) and cut.is_joined_as(text, session, secret)
-    }
-  }
-}
-
-spec fn is_written(
-  written: Plain,
-  value: Value,
-  sought: [Personal],
-  session: Personal,
-  secret: Secret?,
-) -> Bool {
-  match value {
-    :wrapped(wrapped) =>
-      written is :text(text) and is_mask(text, wrapped.contents(), session, secret)
-    :plain(:excerpt(given)) => written is :text(text)
-      and is_excerpt(text, given, sought, session, secret)
-      and (is_any_mask(text) or is_scrubbed(text, given, sought))
-      and (has_copy(given.bytes, sought) or text.bytes == evened(given.bytes, 0, given.size))
-      and is_one_line(text.bytes)
-    :plain(plain) => if has_copy(plain.as_read(), sought) {
-      written is :text(text) and is_mask(text, plain.as_read(), session, secret)
-    } else {
-      written == plain
     }
   }
 }
