@@ -1,7 +1,10 @@
 // Finds the copies of a value in a text. A copy may be spaced in another way, and that of a long
 // value may be spelled in other ways too.
+//
+// A quick search for the value's needle shows where a copy may begin, and `spelling_end` then reads
+// the text from there. blind_spot.stet covers the starts that the needle can't show.
 
-part proofs/spelling, proofs/respacing
+part blind_spot, proofs/spelling, proofs/respacing
 
 import ./searched {
   Searched, byte_at, escape_at, escaped_byte, fold, folded, follows_gap, index_of, is_after_gap,
@@ -25,8 +28,7 @@ internal type Pattern {
   inner_start: Int,
   inner_end: Int,
   needle: List<u8>,
-  has_percent: Bool,
-  starts_with_digit: Bool,
+  blind_spot: BlindSpot,
 }
   claim @words == evened(@exact.bytes, 0, @exact.size) and @is_long == is_long_value(@exact.bytes)
   claim is_inner_part(@words, @inner_start, @inner_end)
@@ -35,8 +37,7 @@ internal type Pattern {
   } else {
     is_first_word(@needle, @words)
   }
-  claim @has_percent == @words.has('%')
-  claim @starts_with_digit == (@words.size > 0 and digit_of(@words[0]) < 16)
+  claim is_blind_spot_of(@blind_spot, @words, @is_long)
 
 internal fn Pattern.new(take exact: Text) -> Pattern {
   claim result.exact == old exact
@@ -48,8 +49,7 @@ internal fn Pattern.new(take exact: Text) -> Pattern {
     inner_start: words.skip(0, "+"),
     inner_end: (words.find_last_where(byte => byte != '+') else -1) + 1,
     needle: if is_long { fold_gaps(words) } else { copy words.cut(' ').0 },
-    has_percent: words.has('%'),
-    starts_with_digit: words.first()?.to_digit(16) is not none,
+    blind_spot: blind_spot_of(words, is_long),
     words,
     exact,
   }
@@ -75,24 +75,23 @@ internal fn Pattern.occurs_in(self, searched: Searched) -> Bool {
   proof a_copy_is_widest(searched.text.bytes, @exact.bytes, searched.text.size)
 
   // Most values aren't in most texts, and this says so sooner.
-  may_be_hidden =
-    @is_long and (@has_percent or @starts_with_digit) and not searched.escapes.is_empty()
   haystack = if @is_long { searched.decoded[..] } else { searched.text.bytes }
-  if not may_be_hidden and not haystack.contains(@needle) { return false }
+  if @blind_spot_in(searched) is :nowhere and not haystack.contains(@needle) { return false }
 
-  @next_start(searched, 0) < searched.text.size or @next_digit(searched, 0) < searched.text.size
+  @next_by_needle(searched, 0) < searched.text.size
+    or @next_in_blind_spot(searched, 0) < searched.text.size
 }
 
-// Where a value's next copy begins, or the text's size if it has no more. Decoding hides a copy
-// that begins at one of an escape's digits, so the next of those is kept separately.
-internal type Scan { start: Size, digit: Size }
+// Where each of the two searches found a value's next copy, or the text's size if it found no more.
+// They're kept apart so that one isn't run again each time that the other finds a copy.
+internal type Scan { by_needle: Size, in_blind_spot: Size }
 
-internal fn Scan.next(self) -> Size { min(@start, @digit) }
+internal fn Scan.next(self) -> Size { min(@by_needle, @in_blind_spot) }
 
 internal fn Pattern.scan(self, searched: Searched) -> Scan {
   claim result.is_for(searched.text.bytes, @exact.bytes, 0)
 
-  Scan { start: @next_start(searched, 0), digit: @next_digit(searched, 0) }
+  Scan { by_needle: @next_by_needle(searched, 0), in_blind_spot: @next_in_blind_spot(searched, 0) }
 }
 
 // Returns where the longest copy that begins at `start` ends, and moves the scan past `start`.
@@ -103,26 +102,28 @@ internal fn Pattern.copy_end(self, searched: Searched, start: Size, edit scan: S
   claim scan.is_for(searched.text.bytes, @exact.bytes, start + 1)
   claim is_longest_copy(result, searched.text.bytes, start, @exact.bytes)
 
-  if scan.start <= start { scan.start = @next_start(searched, start + 1) }
-  if scan.digit <= start { scan.digit = @next_digit(searched, start + 1) }
+  if scan.by_needle <= start { scan.by_needle = @next_by_needle(searched, start + 1) }
+  if scan.in_blind_spot <= start {
+    scan.in_blind_spot = @next_in_blind_spot(searched, start + 1)
+  }
+
   if @words.is_empty() { none } else { @spelling_end(searched.text.bytes, start) }
 }
 
 // Trying each start would do, but could take the two sizes multiplied, where a search for the
 // needle takes their sum.
-fn Pattern.next_start(self, searched: Searched, from: Size) -> Size {
+fn Pattern.next_by_needle(self, searched: Searched, from: Size) -> Size {
   spec value = @exact.bytes
 
   claim result == searched.text.size or begins_copy(searched.text.bytes, result, value)
-  claim skips_no_start(searched.text.bytes, value, from, result)
+  claim skips_only_blind_spot(searched.text.bytes, value, from, result)
 
   text = searched.text.bytes
-  if @words.is_empty() { return text.size }
+  if @words.is_empty() or @blind_spot_in(searched) is :everywhere { return text.size }
   var at = from
   while at < text.size {
     at = @next_needle(searched, at) else break
-    proof runs_extend_back(self, text, at)
-    if not @extends_back(text, at) and @spelling_end(text, at) is not none { return at }
+    if @stops_at(text, at) { return at }
     at += 1
   }
 
@@ -136,46 +137,29 @@ fn Pattern.next_needle(self, searched: Searched, from: Size) -> Size? {
 
   claim if result is some(found) { from <= found <= text.size }
   claim every start in from..(result else text.size) {
-    (@is_long and is_in_escape(text, start)) or not begins_copy(text, start, @exact.bytes)
+    is_in_blind_spot(text, start, @exact.bytes) or not begins_copy(text, start, @exact.bytes)
   }
 
   proof needle_is_at_copies(self, searched)
-  if not @is_long {
-    return from + try searched.text.bytes[from..].find_bytes(@needle)
-  }
-
-  // One of the text's escapes might be part of the value, which decoding would hide.
-  if @has_percent and not searched.escapes.is_empty() { return from }
-  searched.find_decoded(@needle, from)
+  if @is_long { return searched.find_decoded(@needle, from) }
+  from + try searched.text.bytes[from..].find_bytes(@needle)
 }
 
-// A value such as `+ 44 7700` has a copy from each byte of a long run, all inside the first one.
-// Following each of them would take the square of the run's size.
-fn Pattern.extends_back(self, text: [u8], at: Size) -> Bool {
-  @is_long and @words.get(@inner_start) == ' ' and follows_gap(text, at)
-}
+// Returns whether a copy begins at `at` that a search has to stop for.
+fn Pattern.stops_at(self, text: [u8], at: Size) -> Bool {
+  proved require at <= text.size and not @words.is_empty()
 
-fn Pattern.next_digit(self, searched: Searched, from: Size) -> Size {
-  spec value = @exact.bytes
-
-  claim result == searched.text.size or begins_copy(searched.text.bytes, result, value)
-  claim skips_no_digit(searched.text.bytes, value, from, result)
-
-  (text, escapes) = (searched.text.bytes, searched.escapes[..])
-  if not @is_long or not @starts_with_digit { return text.size }
-  first = fold(@words[0])
-  for place in escapes.partition_point(at => at + 2 < from)..escapes.size {
-    invariant skips_no_digit(text, value, from, escapes.get(place) else text.size)
-
-    escape = escapes[place]
-    for at in max(escape + 1, from)..escape + 3 {
-      invariant skips_no_digit(text, value, from, at)
-
-      if fold(text[at]) == first and @spelling_end(text, at) is not none { return at }
-    }
+  claim if result {
+    begins_copy(text, at, @exact.bytes)
+  } else {
+    not begins_widest_copy(text, at, @exact.bytes)
   }
 
-  text.size
+  // A value such as `+ 44 7700` has a copy from each byte of a long run, all inside the first one.
+  // Following each of them would take the square of the run's size.
+  proof runs_extend_back(self, text, at)
+  extends_back = @is_long and @words.get(@inner_start) == ' ' and follows_gap(text, at)
+  not extends_back and @spelling_end(text, at) is not none
 }
 
 // The text up to `at` spells the first `done` bytes of a value's words.
