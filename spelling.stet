@@ -167,6 +167,9 @@ data Reading { at: Int, done: Int }
 
 // Returns where the longest spelling of the value that begins at `start` ends. There may be
 // several, since `%25` may be a percent sign's escape or three bytes of the value.
+//
+// The loop ends because each pass uses up one reading, and only adds a few that are further along
+// the text, whose end none can pass. That isn't proved.
 fn Pattern.spelling_end(self, text: [u8], start: Size) -> Int? {
   require start <= text.size
 
@@ -193,6 +196,8 @@ fn Pattern.spelling_end(self, text: [u8], start: Size) -> Int? {
     if done == @words.size {
       furthest = max(furthest else at, at)
     } else if text.size - at >= @words.size - done {
+      // Each byte of the words takes at least one of the text, so a reading that has less text left
+      // can't finish, and is dropped. Following those made a text that just echoes a value slow.
       (byte, wanted) = (text[at], fold(@words[done]))
       repeats = wanted == ' ' and @takes_more(text, at, done)
       if escape_at(text, at) is some(escaped) and fold(escaped) == wanted and @is_long {
@@ -235,13 +240,23 @@ fn Pattern.takes_more(self, text: [u8], at: Size, done: Size) -> Bool {
 
   claim result == may_repeat(text, at, @words, done, @is_long)
 
+  // A short value's plus sign only matches itself, but its space matches any run of white space.
   byte = @words[done]
   if not @is_long { return byte == ' ' }
+
+  // A plus sign at an end would swallow those beside the copy, as in `call+%2B447700900123`.
   if not (@inner_start <= done < @inner_end) { return false }
+
+  // A run only needs its last byte to repeat. If the others did too, they'd match the same texts,
+  // but in many more ways.
   if done + 1 < @inner_end and fold(@words[done + 1]) == ' ' { return false }
-  byte == ' '
-    or fold(@words[done - 1]) == ' '
-    or (at + 1 < text.size and white_space.has(text[at]) and white_space.has(text[at + 1]))
+
+  // A space matches any run, and so does the plus sign that ends a run, as in `C++developer`.
+  if byte == ' ' or fold(@words[done - 1]) == ' ' { return true }
+
+  // A lone plus sign may have become a space, and then a longer run of white space. It takes
+  // nothing else, since `ann++shop` isn't `ann+shop`.
+  at + 1 < text.size and white_space.has(text[at]) and white_space.has(text[at + 1])
 }
 
 internal spec fn holds_copy(text: [u8], value: [u8]) -> Bool {
