@@ -14,8 +14,7 @@ import ./mask { are_masks, is_any_mask, is_mask, mask_for }
 import ./personal { Personal, has_copy }
 import ./searched { Searched }
 import ./spacing {
-  even_out, evened, evening_keeps_ends, is_one_line, is_single_spaced, is_white_at, is_word,
-  white_space,
+  even_out, evened, is_one_line, is_single_spaced, is_white_at, is_word, white_space,
 }
 import ./spelling {
   Scan, copy_in_part, evening_makes_no_copy, is_copy, is_long_value, white_byte_is_no_copy,
@@ -323,12 +322,12 @@ internal spec fn even_part(text: [u8], copies: [Stretch], at: Int) -> [u8] {
   evened(text, part_from(text, copies, at), part_to(text, copies, at))
 }
 
-spec fn part_from(text: [u8], copies: [Stretch], at: Int) -> Int {
+internal spec fn part_from(text: [u8], copies: [Stretch], at: Int) -> Int {
   end = copies.get(at - 1)?.end else 0
   if is_white_at(text, end - 1) { end - 1 } else { end }
 }
 
-spec fn part_to(text: [u8], copies: [Stretch], at: Int) -> Int {
+internal spec fn part_to(text: [u8], copies: [Stretch], at: Int) -> Int {
   start = copies.get(at)?.start else text.size
   if is_white_at(text, start) { start + 1 } else { start }
 }
@@ -367,24 +366,4 @@ spec fn is_taken(found: Stretch, text: [u8], values: [Personal]) -> Bool {
           index >= found.value_index and value.contents() != text[found.start..found.end]
         }
       })
-}
-
-// Where white space stood at a copy's edge, inside it or out, its mask has a space beside it. The
-// one exception is a mask that begins or ends what's written.
-pub proof fn copies_stay_apart(copies: [Stretch], text: [u8], values: [Personal], at: Int) {
-  spec (before, after) = (even_part(text, copies, at), even_part(text, copies, at + 1))
-
-  require are_remaining(copies, text, values) and 0 <= at < copies.size
-
-  claim if is_white_at(text, copies[at].start - 1) or is_white_at(text, copies[at].start) {
-    before.last() == ' ' or (at == 0 and before.is_empty())
-  }
-
-  claim if is_white_at(text, copies[at].end - 1) or is_white_at(text, copies[at].end) {
-    after.first() == ' ' or (at == copies.size - 1 and after.is_empty())
-  }
-
-  parts_are_inside(copies, text, values)
-  evening_keeps_ends(text, part_from(text, copies, at), part_to(text, copies, at))
-  evening_keeps_ends(text, part_from(text, copies, at + 1), part_to(text, copies, at + 1))
 }

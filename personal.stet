@@ -121,43 +121,12 @@ internal spec fn is_pseudonym_of(text: [u8], value: [u8], session: [u8], secret:
 }
 
 // What's hashed: the session's size in eight bytes, and then all of the session and the value.
-spec fn framed(session: [u8], value: [u8]) -> [u8] {
+internal spec fn framed(session: [u8], value: [u8]) -> [u8] {
   u64.wrap(session.size).le_bytes()[..] + session + value
 }
 
 // Each letter stands for four bits of the hash, starting with the lowest.
-spec fn has_letters_of(text: [u8], hash: u64) -> Bool {
+internal spec fn has_letters_of(text: [u8], hash: u64) -> Bool {
   text.size == 18
     and every digit in 0..16 { text[2 + digit] == letters[Int((hash >> (4 * digit)) & 15)] }
-}
-
-// No two pairs of a session and a value are hashed as the same bytes.
-pub proof fn framing_loses_nothing(session: Str, value: Str, other_session: Str, other_value: Str) {
-  require framed(session.bytes, value.bytes) == framed(other_session.bytes, other_value.bytes)
-
-  claim session == other_session and value == other_value
-}
-
-// No two hashes have the same letters. So two customers only share a pseudonym if SipHash collides.
-pub proof fn letters_lose_nothing(text: Str, hash: u64, other: u64) {
-  require has_letters_of(text.bytes, hash) and has_letters_of(text.bytes, other)
-
-  claim hash == other
-
-  prove every digit in 0..16 {
-    ((hash >> (4 * digit)) & 15) == ((other >> (4 * digit)) & 15)
-  }
-}
-
-// A pseudonym depends on nothing but the value's text, the session's text and the secret.
-pub proof fn equal_values_match(
-  first: Personal,
-  first_session: Personal,
-  second: Personal,
-  second_session: Personal,
-  secret: Secret,
-) {
-  require first.bytes() == second.bytes() and first_session.bytes() == second_session.bytes()
-
-  claim first.pseudonym(first_session, secret) == second.pseudonym(second_session, secret)
 }
