@@ -55,14 +55,40 @@ proof fn nothing_is_due(scans: [Scan], text: [u8], start: Int, covered: Int, val
   claim end_by(covered, text, start + 1, values)
 }
 
+spec fn have_same_copies(text: [u8], values: [Personal], others: [Personal]) -> Bool {
+  every start in 0..text.size {
+    every end in 0..=text.size {
+      is_any_copy(text, start, end, values) == is_any_copy(text, start, end, others)
+        and is_short_copy(text, start, end, values) == is_short_copy(text, start, end, others)
+    }
+  }
+}
+
+// A value that isn't in the text has no say in whether it's replaced whole.
 proof fn only_found_values_count(text: [u8], sought: [Personal]) {
   spec found = found_in(text, sought)
 
   claim must_go_whole(text, found) == must_go_whole(text, sought)
 
-  prove every start: Int, end: Int {
-    is_any_copy(text, start, end, found) == is_any_copy(text, start, end, sought)
-      and is_short_copy(text, start, end, found) == is_short_copy(text, start, end, sought)
+  going_whole_depends_on_copies(text, found, sought)
+  going_whole_depends_on_copies(text, sought, found)
+}
+
+proof fn going_whole_depends_on_copies(text: [u8], values: [Personal], others: [Personal]) {
+  require have_same_copies(text, values, others)
+
+  claim if must_go_whole(text, values) { must_go_whole(text, others) }
+
+  prove every start in 0..text.size {
+    every end in 0..=text.size {
+      if remains(text, start, end, values) { remains(text, start, end, others) }
+    }
+  }
+
+  prove every start in 0..text.size {
+    every end in 0..=text.size {
+      if is_overlapped(text, start, end, values) { is_overlapped(text, start, end, others) }
+    }
   }
 }
 
