@@ -181,9 +181,11 @@ fn Pattern.spelling_end(self, text: [u8], start: Size) -> Int? {
 
   var at: Int = start, done = 0, untried = List<Reading>(), furthest: Int? = none
   loop {
-    // Every reading that's being followed is a true one, and none that could end further is lost.
+    // Every reading that's being followed is a true one.
     invariant @is_true_reading(text, start, at, done)
     invariant every other in untried { @is_true_reading(text, start, other.at, other.done) }
+
+    // So is the furthest that has finished, and none that could end further is lost.
     invariant if furthest is some(found) { @spells(text, start, found, 0) }
     invariant every end in 0..=text.size {
       if @spells(text, start, end, 0) {

@@ -71,6 +71,8 @@ proof fn only_found_values_count(text: [u8], sought: [Personal]) {
   claim must_go_whole(text, found) == must_go_whole(text, sought)
 
   going_whole_depends_on_copies(text, found, sought)
+
+  // The two lists have the same copies, so that also holds the other way around.
   going_whole_depends_on_copies(text, sought, found)
 }
 
@@ -82,12 +84,6 @@ proof fn going_whole_depends_on_copies(text: [u8], values: [Personal], others: [
   prove every start in 0..text.size {
     every end in 0..=text.size {
       if remains(text, start, end, values) { remains(text, start, end, others) }
-    }
-  }
-
-  prove every start in 0..text.size {
-    every end in 0..=text.size {
-      if is_overlapped(text, start, end, values) { is_overlapped(text, start, end, others) }
     }
   }
 }

@@ -143,8 +143,6 @@ proof fn spelling_is_match(pattern: Pattern, searched: Searched, at: Int, end: I
 
   next = after_byte(text, at)
   prove folded(byte_at(text, at)) == folded(words[done])
-  prove searched.decoded[index_of(text, at)] == needle[needle_index(words, done)]
-  prove not is_in_escape(text, next) and is_after_gap(text, next) == is_gap(words[done])
   prove index_of(text, next - 1) == index_of(text, at)
   if pattern.spells(text, next, end, done + 1) {
     if done + 1 < words.size { spelling_is_match(pattern, searched, next, end, done + 1) }
