@@ -64,7 +64,7 @@ fn Head.new(stamp: Stamp, session: Personal) -> Head {
 }
 
 fn log_fields(head: Head, names: [LogLine], values: [Plain]) -> List<LogField> {
-  proved require names.size == values.size
+  require names.size == values.size
 
   var fields: List<LogField> = [
     LogField.text("at", head.time),
