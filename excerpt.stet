@@ -126,7 +126,7 @@ fn longest_copy(
   }
 
   var best: Stretch? = none
-  for index, value in values {
+  for index in 0..scans.size {
     invariant every at in 0..index {
       every end in 0..=text.size {
         if is_copy(text, start, end, values[at].contents()) { end <= (best?.end else covered) }
@@ -137,11 +137,13 @@ fn longest_copy(
       found.start == start and found.end > covered and is_chosen(found, text, values[..index])
     }
 
+    // Few values are due at any one start, so the others aren't even looked up.
     if scans[index].next() > start {
       proof value_is_not_due(scans[index], text, start, covered, values, index)
       continue
     }
 
+    value = values[index]
     end = value.copy_end(searched, start, edit scans[index]) else continue
     is_better = match best {
       none => end > covered
