@@ -29,8 +29,9 @@ fn Pattern.blind_spot_in(self, searched: Searched) -> BlindSpot {
   if searched.escapes.is_empty() { :nowhere } else { @blind_spot }
 }
 
-// Returns where the next copy in the blind spot begins, or the text's size if there's none.
-fn Pattern.next_in_blind_spot(self, searched: Searched, from: Size) -> Size {
+// Returns where the next copy in the blind spot begins, or the text's size if there's none. A line
+// may ask this of each value for each text, so the calls' own cost matters.
+inline fn Pattern.next_in_blind_spot(self, searched: Searched, from: Size) -> Size {
   spec value = @exact.bytes
 
   claim result == searched.text.size or begins_copy(searched.text.bytes, result, value)
@@ -43,7 +44,7 @@ fn Pattern.next_in_blind_spot(self, searched: Searched, from: Size) -> Size {
   }
 }
 
-fn Pattern.next_at_digit(self, searched: Searched, from: Size) -> Size {
+inline fn Pattern.next_at_digit(self, searched: Searched, from: Size) -> Size {
   spec value = @exact.bytes
 
   proved require @blind_spot is :at_digits
