@@ -85,19 +85,13 @@ IMPORTS = ["server/auth", "server/http", "server/request_ids", "server/verbs { V
 
 
 def build(folder):
-    with open("README.md") as readme, open("package.stet") as package:
+    with open("README.md") as readme:
         example = re.search(r"```stet\n(.*?)```", readme.read(), re.S)[1]
-        version = package.readline()
     example = example.replace("fn main()", "fn example_main()")
     source, count = re.subn(r"^fn serve\(\) \{.*?^\}\n", lambda _: WORK, example, flags=re.S | re.M)
     assert count == 1, "the example has no `serve`"
     imports = "".join(f"import {module}\n" for module in IMPORTS)
-    os.mkdir(f"{folder}/src")
-    with open(f"{folder}/package.stet", "w") as package:
-        package.write(version)
-    subprocess.run(["stet", "add", os.getcwd(), "acme/pseudolog"], cwd=folder, check=True)
-    with open(f"{folder}/package.stet", "a") as package:
-        package.write("  may use Clock, Log, Random, tasks\n")
+    subprocess.run(["sh", "test/support/new_importer.sh", folder], check=True)
     with open(f"{folder}/src/main.stet", "w") as main:
         main.write(source.replace("import settings\n", f"import settings\n{imports}"))
     subprocess.run(["stet", "build", "src/main.stet", "-o", "program"], cwd=folder, check=True)

@@ -1,60 +1,6 @@
 #!/bin/sh
-# Adds the package to a new program, without trusting it, and builds that as a user would.
-set -e
-package=$PWD
-work=$(mktemp -d)
-trap 'rm -rf "$work"' EXIT
-cd "$work"
-mkdir src
-head -n 1 "$package/package.stet" > package.stet
-stet add "$package" acme/pseudolog > /dev/null
-echo "  may use Clock, Log, Random, tasks" >> package.stet
-
-mode=--dev
-
-# Builds a program that has a wrapped `email` and a logger, and then runs the given statements.
-build() {
-  cat > src/main.stet <<STET
-import acme/pseudolog { Personal }
-import acme/pseudolog/field
-
-shared port Inbox = Waiting { put, next }
-type Waiting { emails: List<Personal> = [] }
-fn Waiting.put(edit self, take email: Personal) { @emails.push(email) }
-fn Waiting.next(edit self) -> Personal? { @emails.pop() }
-
-fn main() {
-  email = pseudolog.wrap("ann@example.com")
-  session = pseudolog.wrap("6f1c0a9e52d7")
-  with pseudolog.Logger = pseudolog.new(1h, ["email"]), Inbox = Waiting {} {
-    $1
-  }
-}
-STET
-  stet build src/main.stet $mode -o program > build.log 2>&1
-}
-
-# Each program takes about a second at most, and gets 15 s of CPU time unless it's given less.
-run() {
-  build "$1" || { cat build.log; exit 1; }
-  (ulimit -t "${2:-15}"; ./program 2> lines.log) || { echo "failed or too slow: $1"; exit 1; }
-  if grep -q -e '@example.com' -e 6f1c0a9e52d7 lines.log; then echo "leaked by: $1"; exit 1; fi
-}
-
-refuse() {
-  if build "$2"; then echo "this was built: $2"; exit 1; fi
-  grep -q "error: $1:" build.log || { echo "expected $1 for: $2"; cat build.log; exit 1; }
-}
-
-# A wrapped value can pass through the program's own ports.
-run 'Inbox.put(email)
-    pseudolog.info(session, "sent", [field.personal("to", Inbox.next() else panic("lost"))])'
-grep -q '^info: sent .* to="p_[a-z]\{16\}"$' lines.log
-
-# So can a session that guards one.
-run 'Inbox.put(pseudolog.guard(session, [email]))
-    pseudolog.info(Inbox.next() else panic("lost"), "sent", [field.text("to", "ann@example.com")])'
-grep -q '^info: sent .* to="p_[a-z]\{16\}"$' lines.log
+# Checks that very large lines, sessions and lists of names are handled in full, and in time.
+. test/support/statements.sh
 
 # A very large line. Each of its 3,000 ordinary values is searched for 3,000 wrapped ones.
 run 'pseudolog.info(session, "sent", [field.list("to", List.filled_by(3000, n => [
@@ -132,31 +78,6 @@ run 'reply = "no 1 Elm\r\n\tRow for ann@example.com;\n".repeat(300_000)
     pseudolog.info(signed_in, "sent", [field.excerpt("reply", reply)])'
 test "$(grep -o 'no p_[a-z]\{16\} for p_[a-z]\{16\};[ "]' lines.log | wc -l)" -eq 300000
 
-# A development build has a far slower search for bytes, so these next few are optimized.
-mode=
-
-# A bounce that names all of its line's 10,000 recipients is written in five seconds.
-run 'emails = List.filled_by(10_000, n => "user{n}@example.com")
-    reply = emails.map(to => "550 <{to}> unknown\r\n").join("")
-    fields = emails.map(to => field.personal("to", pseudolog.wrap(to)))
-    pseudolog.info(session, "bounced", fields + [field.excerpt("reply", reply)])' 5
-grep -o ' to="[^"]*' lines.log | sed 's/ to="\(.*\)/550 <\1> unknown/' | paste -s -d ' ' > expected
-test "$(grep -o '550 <p_[a-z]\{16\}> unknown' expected | sort -u | wc -l)" -eq 10000
-grep -o ' reply="[^"]*' lines.log | cut -d '"' -f 2 | cmp - expected
-
-# So is any excerpt that names 5,000 values, however they're quoted, and with a value in each copy.
-for quoted in 'value' 'value.upper_ascii()' 'value.percent_encode()' '"%{value}%"' \
-    'value.replace(" ", "\r\n\t")' 'value.replace("+", "\n")'; do
-  run 'values = List.filled_by(5000, n => "{if n % 2 == 0 { "+" } else { "" }}44 {n} Elm Row")
-    reply = values.reversed().map(value => "no such customer, and none like it: <{'"$quoted"'}>\n")
-    guarded = (values + ["Elm Row"]).map(value => pseudolog.wrap(value))
-    fields = [field.excerpt("reply", reply.join(""))]
-    pseudolog.info(pseudolog.guard(session, guarded), "sent", fields)' 3
-  test "$(grep -o '<[ %]\?p_[a-z]\{16\}%\?>' lines.log | sort -u | wc -l)" -eq 5000
-done
-
-mode=--dev
-
 # A value that begins with a plus sign and a space has a copy from each of a million spaces.
 run 'reply = "call{" ".repeat(1_000_000)}44 7700 now"
     pseudolog.info(pseudolog.guard(session, [pseudolog.wrap("+ 44 7700")]), "sent", [
@@ -186,26 +107,25 @@ run 'names = List.filled_by(1_000_000, n => "name{n}") + ["email,address"]
     }'
 grep -q '^refused "email,address"$' lines.log
 
-# Nothing outside the package can read a wrapped value or a secret.
-refuse interpolation-type 'Log.line("{email}")'
-refuse not-comparable 'Log.line("{email == session}")'
-refuse private-field 'Log.line("{reveal email.hidden.size}")'
-refuse not-public 'Log.line("{email.bytes()}")'
-refuse not-public 'Log.line("{email.occurs_in("ann@example.com")}")'
-refuse not-public 'Log.line("{email.equals("ann@example.com".bytes)}")'
-refuse not-public 'Log.line("{email.is_short()}")'
-refuse not-public '_ = email.scan("ann@example.com")'
-refuse not-public '_ = pseudolog.Logger.stamp()'
-refuse private-field 'Log.line("{pseudolog.new(1h, []).keyring.secrets.size}")'
-refuse not-listed 'Log.line("{field.entries_of([field.personal("to", email)]).size}")'
-refuse interpolation-type 'Log.line("{pseudolog.guard(session, [email])}")'
-refuse not-comparable 'Log.line("{pseudolog.guard(session, [email]) == session}")'
-refuse private-field 'Log.line("{pseudolog.guard(session, [email]).guarded.size}")'
+# A development build has a far slower search for bytes, so the rest are optimized.
 
-# Nor can it guess one by putting it in a set, or by comparing what holds it.
-refuse unmet-trait 'Log.line("{Set.of([email, session]).size}")'
-refuse not-comparable 'Log.line("{field.personal("to", email) == field.personal("to", session)}")'
+# A bounce that names all of its line's 10,000 recipients is written in five seconds.
+run_optimized 'emails = List.filled_by(10_000, n => "user{n}@example.com")
+    reply = emails.map(to => "550 <{to}> unknown\r\n").join("")
+    fields = emails.map(to => field.personal("to", pseudolog.wrap(to)))
+    pseudolog.info(session, "bounced", fields + [field.excerpt("reply", reply)])' 5
+grep -o ' to="[^"]*' lines.log | sed 's/ to="\(.*\)/550 <\1> unknown/' | paste -s -d ' ' > expected
+test "$(grep -o '550 <p_[a-z]\{16\}> unknown' expected | sort -u | wc -l)" -eq 10000
+grep -o ' reply="[^"]*' lines.log | cut -d '"' -f 2 | cmp - expected
 
-# Data can't get into a message or a field's name.
-refuse type-mismatch 'pseudolog.info(session, "sent to {Env.args().size}")'
-refuse type-mismatch 'pseudolog.info(session, "sent", [field.number("to {Env.args().size}", 1)])'
+# So is any excerpt that names 5,000 values, however they're quoted, and with a value in each copy.
+for quoted in 'value' 'value.upper_ascii()' 'value.percent_encode()' '"%{value}%"' \
+    'value.replace(" ", "\r\n\t")' 'value.replace("+", "\n")'; do
+  run_optimized '
+    values = List.filled_by(5000, n => "{if n % 2 == 0 { "+" } else { "" }}44 {n} Elm Row")
+    reply = values.reversed().map(value => "no such customer, and none like it: <{'"$quoted"'}>\n")
+    guarded = (values + ["Elm Row"]).map(value => pseudolog.wrap(value))
+    fields = [field.excerpt("reply", reply.join(""))]
+    pseudolog.info(pseudolog.guard(session, guarded), "sent", fields)' 3
+  test "$(grep -o '<[ %]\?p_[a-z]\{16\}%\?>' lines.log | sort -u | wc -l)" -eq 5000
+done
