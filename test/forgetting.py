@@ -113,6 +113,6 @@ with tempfile.TemporaryDirectory() as folder:
     subprocess.run(["stet", "build", "tests/probe.stet", "-o", f"{folder}/probe"], check=True)
     check_clock_changes(f"{folder}/probe")
 
-setup = blocks_under("Using it")[0].replace("fn main()", "fn example_main()")
+setup = blocks_under("The safe setup")[0].replace("fn main()", "fn example_main()")
 with built(with_serve(setup, HOLDUPS)) as program:
     check_holdups(program)

@@ -1,7 +1,9 @@
 #!/usr/bin/env python3
-"""Builds README.md's setup around a server, and runs it as its reader would."""
+"""Runs README.md's examples as they're shown, and then its setups around a more demanding server."""
 
 import json
+import re
+import subprocess
 import sys
 import tempfile
 import urllib.request
@@ -25,7 +27,7 @@ fn log_email() {
 }
 
 fn serve() {
-  port = settings.port("PORT") else 0
+  port = settings.port("PORT") else 8080
   config = http.Config { request_ids: request_ids.Options {}, log_requests: true }
   http.serve("127.0.0.1", port, config, auth.no_sign_in, http.json_errors, router => {
     router.read("GET /bounce", (_: http.Anyone) => {
@@ -45,8 +47,23 @@ fn serve() {
 IMPORTS = ["server/auth", "server/http", "server/request_ids", "server/verbs { Verbs }", "tasks"]
 
 
+def without_chance(lines):
+    """Blanks the times and periods, and numbers the pseudonyms so that equal ones stay equal."""
+    lines = re.sub(r'\d{4}-[-\dT:.]+Z|(?<=period=)\d+|(?<="period":)\d+', "_", lines)
+    pseudonyms = re.findall(r"p_[a-z]{16}", lines)
+    return re.sub(r"p_[a-z]{16}", lambda found: f"p{pseudonyms.index(found[0])}", lines)
+
+
+def check_output(heading):
+    """An example that ends by itself writes the lines that are shown below it."""
+    example, shown = blocks_under(heading)
+    with built(example) as program:
+        written = subprocess.run(program, capture_output=True, text=True, check=True, timeout=30)
+    assert without_chance(written.stderr) == without_chance(shown), written.stderr
+
+
 def lines_of_request(program, path):
-    """Makes one request, which has to succeed, and returns the lines that have pseudonyms."""
+    """Makes one request and stops the server, both cleanly. Returns the lines with pseudonyms."""
     with tempfile.TemporaryFile() as log, running(program, log) as server:
         port = server.stdout.readline().split()[1]
         urllib.request.urlopen(f"http://127.0.0.1:{port}{path}", timeout=30).close()
@@ -55,6 +72,11 @@ def lines_of_request(program, path):
         log.seek(0)
         lines = [json.loads(line, object_pairs_hook=list) for line in log]
     return [line for line in lines if "session" in dict(line)]
+
+
+def check_sign_in(program):
+    [line] = map(dict, lines_of_request(program, "/sign-in"))
+    assert line["msg"] == "signed in" and re.fullmatch(r"p_[a-z]{16}", line["email"]), line
 
 
 def check_bounce(program):
@@ -76,6 +98,14 @@ def check_two_periods(program):
     assert [name for name in before if before[name] == after[name]] == ["level", "msg"]
 
 
-with built(with_serve(blocks_under("Using it")[0], SERVER, IMPORTS)) as program:
-    check_bounce(program)
-    check_two_periods(program)
+check_output("A first program")
+check_output("The safe setup")
+
+one_core, several_cores = blocks_under("The safe setup")[0], blocks_under("On several cores")[0]
+with built(several_cores) as program:
+    check_sign_in(program)
+
+for setup in one_core, several_cores:
+    with built(with_serve(setup, SERVER, IMPORTS)) as program:
+        check_bounce(program)
+        check_two_periods(program)

@@ -35,7 +35,8 @@ def built(source):
 
 @contextlib.contextmanager
 def running(program, log, **settings):
-    environment = os.environ | {"ROTATION": "1s", "PORT": "0"} | settings
+    """A server listens on the free PORT that `stet test` gives each script."""
+    environment = os.environ | {"ROTATION": "1s"} | settings
     streams = {"stdout": subprocess.PIPE, "stderr": log}
     with subprocess.Popen(program, env=environment, text=True, **streams) as process:
         try:
