@@ -1,10 +1,12 @@
 """Builds and runs README.md's examples, in a project that imports the package."""
 
 import contextlib
+import json
 import os
 import re
 import subprocess
 import tempfile
+import urllib.request
 
 
 def blocks_under(heading):
@@ -43,3 +45,15 @@ def running(program, log, **settings):
             yield process
         finally:
             process.kill()
+
+
+def lines_of_request(program, path):
+    """Makes one request and stops the server, both cleanly. Returns the lines with pseudonyms."""
+    with tempfile.TemporaryFile() as log, running(program, log) as server:
+        port = server.stdout.readline().split()[1]
+        urllib.request.urlopen(f"http://127.0.0.1:{port}{path}", timeout=30).close()
+        server.terminate()
+        assert server.wait(30) == 0
+        log.seek(0)
+        lines = [json.loads(line, object_pairs_hook=list) for line in log]
+    return [line for line in lines if "session" in dict(line)]
