@@ -64,7 +64,7 @@ These add to SPEC.md and README.md. A long value is one of six bytes or more.
   two.
 
 **Periods**
-- A line's timestamp is the wall clock's time once its search for copies is done.
+- A line's timestamp, `at`, is the wall clock's time once its search for copies is done.
 - Periods count from the start of 1970 in UTC, so a rotation of 24 hours happens at midnight UTC.
 - Only a line that's written draws its period's secret. So a period is never `withheld` if it only
   had calls that were refused or turned off, or if the clock was set past it before it had any.
