@@ -11,7 +11,7 @@ part proofs/excerpt
 
 import ./keyring { Secret }
 import ./mask { are_masks, is_any_mask, is_mask, mask_for }
-import ./personal { Personal, has_copy }
+import ./personal { Personal, holds_any_copy }
 import ./searched { Searched }
 import ./spacing {
   even_out, evened, is_one_line, is_single_spaced, is_white_at, is_word, white_space,
@@ -244,7 +244,7 @@ internal spec fn is_scrubbed(written: Str, given: Str, sought: [Personal]) -> Bo
       and parts.size == copies.size + 1
       and written.bytes == joined(parts, copies, masks)
       and every at, part in parts {
-        part.bytes == even_part(given.bytes, copies, at) and not has_copy(part.bytes, sought)
+        part.bytes == even_part(given.bytes, copies, at) and not holds_any_copy(part.bytes, sought)
       }
   }
 }

@@ -9,7 +9,7 @@ import ./excerpt {
 }
 import ./keyring { Secret }
 import ./mask { is_any_mask, is_mask, mask_for }
-import ./personal { Personal, has_copy }
+import ./personal { Personal, holds_any_copy }
 import ./searched { Searched }
 import ./spacing { evened, is_one_line }
 
@@ -86,9 +86,8 @@ fn masked_value(value: Value, finding: Finding, session: Personal, secret: Secre
   }
 }
 
-// A line's sought values are those that it's searched for: its session's id, the values that its
-// session guards and its wrapped fields. A copy of several takes the first, unless it equals
-// another.
+// The values that a line is searched for: its session's id, what that guards, and its wrapped
+// fields. A copy of several takes the first of these, unless it equals another.
 internal spec fn sought_values(session: Personal, entries: [Entry]) -> [Personal] {
   [session]
     + session.guarded
@@ -109,7 +108,7 @@ spec fn is_finding(finding: Finding, value: Value, sought: [Personal]) -> Bool {
     } else {
       finding is :cut(cut) and is_cut(cut, given, sought)
     }
-    :plain(plain) => if has_copy(plain.as_read(), sought) {
+    :plain(plain) => if holds_any_copy(plain.as_read(), sought) {
       finding is :whole
     } else {
       finding is :kept
@@ -131,9 +130,9 @@ internal spec fn is_written(
     :plain(:excerpt(given)) => written is :text(text)
       and is_excerpt(text, given, sought, session, secret)
       and (is_any_mask(text) or is_scrubbed(text, given, sought))
-      and (has_copy(given.bytes, sought) or text.bytes == evened(given.bytes, 0, given.size))
+      and (holds_any_copy(given.bytes, sought) or text.bytes == evened(given.bytes, 0, given.size))
       and is_one_line(text.bytes)
-    :plain(plain) => if has_copy(plain.as_read(), sought) {
+    :plain(plain) => if holds_any_copy(plain.as_read(), sought) {
       written is :text(text) and is_mask(text, plain.as_read(), session, secret)
     } else {
       written == plain

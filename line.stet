@@ -6,7 +6,7 @@ import ./excerpt { is_excerpt, is_scrubbed }
 import ./finding { Finding, are_findings, masked_values, sought_values }
 import ./keyring { Secret }
 import ./mask { is_any_mask, is_mask, mask_for }
-import ./personal { Personal, has_copy }
+import ./personal { Personal, holds_any_copy }
 import ./spacing { evened, is_one_line }
 
 // When a line was logged. There's no secret if the clock has gone back to a forgotten period.
@@ -133,7 +133,7 @@ spec fn follows_rules(
         :wrapped(value) => is_mask_of(written, value.contents(), session, secret)
         :plain(:excerpt(given)) =>
           written is :text(text) and is_excerpt(text, given, sought, session, secret)
-        :plain(plain) => if has_copy(plain.as_read(), sought) {
+        :plain(plain) => if holds_any_copy(plain.as_read(), sought) {
           is_mask_of(written, plain.as_read(), session, secret)
         } else {
           is_unchanged(written, plain)
@@ -149,11 +149,11 @@ spec fn shows_no_copy(fields: [LogField], session: Personal, entries: [Entry]) -
   fields.size == 3 + entries.size and every at in 2..fields.size {
     match fields[at].value {
       :text(text) | :line(text) => is_any_mask(text)
-        or not has_copy(text.bytes, sought)
+        or not holds_any_copy(text.bytes, sought)
         or (at >= 3
           and entries[at - 3].value is :plain(:excerpt(given))
           and is_scrubbed(text, given, sought))
-      :number(number) => not has_copy(signed_decimal(number), sought)
+      :number(number) => not holds_any_copy(signed_decimal(number), sought)
     }
   }
 }
@@ -162,7 +162,7 @@ spec fn shows_no_copy(fields: [LogField], session: Personal, entries: [Entry]) -
 spec fn keeps_what_has_no_copy(fields: [LogField], session: Personal, entries: [Entry]) -> Bool {
   sought = sought_values(session, entries)
   fields.size == 3 + entries.size and every at, entry in entries {
-    if entry.value is :plain(plain) and not has_copy(plain.as_read(), sought) {
+    if entry.value is :plain(plain) and not holds_any_copy(plain.as_read(), sought) {
       written = fields[3 + at].value
       if plain is :excerpt(given) {
         written is :text(text) and text.bytes == evened(given.bytes, 0, given.size)

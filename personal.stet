@@ -72,7 +72,8 @@ internal fn Personal.equals(self, bytes: [u8]) -> Bool { @bytes() == bytes }
 
 internal spec fn Personal.is_found_in(self, text: [u8]) -> Bool { holds_copy(text, @contents()) }
 
-internal spec fn has_copy(text: [u8], sought: [Personal]) -> Bool {
+// The text holds a copy of at least one of the values.
+internal spec fn holds_any_copy(text: [u8], sought: [Personal]) -> Bool {
   any value in sought { value.is_found_in(text) }
 }
 

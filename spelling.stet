@@ -110,6 +110,7 @@ internal fn Pattern.copy_end(self, searched: Searched, start: Size, edit scan: S
   if @words.is_empty() { none } else { @spelling_end(searched.text.bytes, start) }
 }
 
+// Returns where the next copy that the needle shows begins, or the text's size if there's none.
 // Trying each start would do, but could take the two sizes multiplied, where a search for the
 // needle takes their sum.
 fn Pattern.next_by_needle(self, searched: Searched, from: Size) -> Size {
